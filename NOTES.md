@@ -1,0 +1,21 @@
+# Notes
+
+## Open questions
+- **Which path gives way when a pointer moves and the watches run out?** SPEC.md says only that the
+  user is told at once. Here a path that didn't move never gives way, and among those that moved, the
+  older request comes first. A path that doesn't fit is suspended until the debugger resumes it.
+- **What are "needless traps"?** Nothing says how often a byte is written, so each counts the same:
+  the watches cover as few bytes as they can.
+
+## Rules that must always hold
+1. I never miss a change. If an active path's value changes, even because a pointer was redirected,
+   that write traps, and I'm told the old and the new value, once.
+2. I'm never stopped for nothing. A write to a neighboring field or to padding, or one that leaves
+   the value as it was, gives no report.
+3. I'm never left believing that a path is watched when it isn't. A path that the watches can't cover
+   is refused or suspended in that same call, and only if no choice of watches would cover it.
+4. The machine is never asked for more watches than it has, or for one that's misaligned or of a
+   size that it lacks.
+5. No other choice of watches would cover my paths with fewer needless bytes.
+6. Nothing that the debugged program leaves in memory, such as a null or wild pointer or a bad index,
+   crashes the debugger.
