@@ -1,0 +1,139 @@
+// Chooses the watches that cover some spans with the fewest bytes.
+//
+// Aligned blocks form a binary tree, in which a block's children are its halves. One watch covers a
+// group of spans best as the smallest block around them, and each further watch lets one block be
+// split in two and each half shrunk. Taking the best split each time won't do, since one that saves
+// nothing can open the way to others that save a lot. So each block gets a table of its least cost
+// for each number of splits, which is worked out from the tables of its halves.
+
+import ./spans { Span, is_merged }
+
+pub type WatchSize = u64 where it.is_power_of_two()
+
+// What a machine can watch: `slots` ranges at once, each at a multiple of its own size.
+pub data Limits { slots: Size, min_size: WatchSize = 1, max_size: WatchSize }
+  where min_size <= max_size
+
+pub data Watch { address: u64, size: WatchSize } where (address & (size - 1)) == 0
+
+pub fn Watch.last(self) -> u64 { @address | (@size - 1) }
+
+Watch is Shown {
+  fn text(self) -> Text { "0x{@address.hex(1)}+{@size}" }
+}
+
+// The fewest watches that can cover some merged spans, which is how many of the largest blocks they
+// touch.
+pub fn fewest_watches(spans: [Span], max_size: WatchSize) -> i128 {
+  shift = max_size.trailing_zeros()
+  var count: i128 = 0
+  for at, span in spans {
+    count += (span.last >> shift) - (span.first >> shift)
+    if at == 0 or spans[at - 1].last >> shift != span.first >> shift { count += 1 }
+  }
+
+  count
+}
+
+// The smallest aligned block that holds a span, and has at least `min_size` bytes.
+fn block_around(span: Span, min_size: WatchSize) -> Span {
+  differing = (span.first ^ span.last) | (min_size - 1)
+  low_bits = if differing == 0 { 0 } else { u64.max_value() >> differing.leading_zeros() }
+  Span { first: span.first & ~low_bits, last: span.first | low_bits }
+}
+
+type Node {
+  block: Span,
+  // A block that's too large for a watch has to be split, so that doesn't use up a spare watch.
+  is_too_large: Bool,
+  halves: (Size, Size)?,
+  // `costs[table + n]` is the fewest bytes that cover this block's spans with n spare watches.
+  table: Size,
+  most_spare: Size,
+}
+
+// Keeps its lists from one plan to the next, so that moving the watches doesn't allocate.
+pub type Planner { pub readonly limits: Limits, nodes: List<Node>, costs: List<i128> }
+
+pub fn Planner.new(limits: Limits) -> Planner { Planner { limits, nodes: [], costs: [] } }
+
+// Replaces `watches` with those that cover some merged spans with the fewest bytes, in order of
+// address. Among plans that are equally good, it takes one with the fewest watches. The spans have
+// to fit, which `fewest_watches` tells.
+pub fn Planner.plan(edit self, spans: [Span], edit watches: List<Watch>) {
+  watches.clear()
+  if spans.is_empty() { return }
+
+  spare = Size(@limits.slots - fewest_watches(spans, @limits.max_size))
+  @nodes.clear()
+  @costs.clear()
+  root = @add_node(spans, Span { first: 0, last: u64.max_value() }, spare)
+
+  var used = @nodes[root].most_spare
+  while used > 0 and @cost(root, used - 1) == @cost(root, used) { used -= 1 }
+  @add_watches(root, used, edit watches)
+}
+
+fn Planner.cost(self, node: Size, spare: Int) -> i128 { @costs[@nodes[node].table + spare] }
+
+// Builds the tree for what lies inside `window` of these spans, which all overlap it. Returns its
+// root. Each level at least halves the window, so there are at most 65.
+fn Planner.add_node(edit self, spans: [Span], window: Span, spare: Size) -> Size {
+  needed = Span {
+    first: max(spans[0].first, window.first),
+    last: min(spans[spans.size - 1].last, window.last),
+  }
+
+  block = block_around(needed, @limits.min_size)
+  low_bits = block.last - block.first
+  is_too_large = low_bits >= @limits.max_size
+  is_exact = spans.size == 1 and needed == block
+  if not is_too_large and (spare == 0 or is_exact or low_bits < @limits.min_size) {
+    @nodes.push(Node { block, is_too_large, halves: none, table: @costs.size, most_spare: 0 })
+    @costs.push(i128(low_bits) + 1)
+    return @nodes.size - 1
+  }
+
+  // A span that crosses the middle goes to both halves.
+  middle = block.first + low_bits / 2
+  low_end = spans.partition_point(span => span.first <= middle)
+  high_start = if spans[low_end - 1].last > middle { low_end - 1 } else { low_end }
+  split_price = Int(not is_too_large)
+  left = spare - split_price
+  low = @add_node(spans[..low_end], Span { first: block.first, last: middle }, left)
+  high = @add_node(spans[high_start..], Span { first: middle + 1, last: block.last }, left)
+
+  table = @costs.size
+  most_shared = min(left, @nodes[low].most_spare + @nodes[high].most_spare)
+  if not is_too_large { @costs.push(i128(low_bits) + 1) }
+  for shared in 0..=most_shared { @costs.push(@best_share(low, high, shared).cost) }
+
+  most_spare = most_shared + split_price
+  @nodes.push(Node { block, is_too_large, halves: (low, high), table, most_spare })
+  @nodes.size - 1
+}
+
+type Share { for_low: Int, cost: i128 }
+
+// The best way to share some spare watches between the halves of a block.
+fn Planner.best_share(self, low: Size, high: Size, spare: Int) -> Share {
+  var best = Share { for_low: 0, cost: i128.max_value() }
+  for for_low in max(0, spare - @nodes[high].most_spare)..=min(spare, @nodes[low].most_spare) {
+    cost = @cost(low, for_low) + @cost(high, spare - for_low)
+    if cost < best.cost { best = Share { for_low, cost } }
+  }
+
+  best
+}
+
+fn Planner.add_watches(self, at: Size, spare: Int, edit watches: List<Watch>) {
+  node = @nodes[at]
+  if node.halves is some((low, high)) and (node.is_too_large or spare > 0) {
+    shared = spare - Int(not node.is_too_large)
+    for_low = @best_share(low, high, shared).for_low
+    @add_watches(low, for_low, edit watches)
+    @add_watches(high, shared - for_low, edit watches)
+  } else {
+    watches.push(Watch { address: node.block.first, size: node.block.last - node.block.first + 1 })
+  }
+}
