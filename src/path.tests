@@ -1,0 +1,65 @@
+import ./sample { current, heap, jobs, pointer, sample_machine, sample_symbols }
+import ./spans { Span }
+
+// Where a path leads, and through which links. Job 1 is current, and it alone has an owner.
+fn followed(text: Str) -> Text {
+  symbols = sample_symbols()
+  var machine = sample_machine(), links = List<Span>()
+  _ = machine.write(current, pointer(jobs + 24))
+  _ = machine.write(jobs + 24 + 8, pointer(heap))
+  _ = machine.write(jobs + 24 + 16, pointer(u64.max_value() - 9))
+
+  route = parse(symbols, text).route
+  end = route.follow(machine, symbols.architecture, edit links).hex(1) catch e { e.name }
+  "{end} by [{links.map(link => link.first.hex(1)).join(" ")}]"
+}
+
+test followed {
+  "current"                       => "1000 by []"
+  "jobs[3].next"                  => "1078 by []"
+  "current->owner->status"        => "1102 by [1000 1040]"
+  "current.owner.status"          => "1102 by [1000 1040]"
+  " ( * current ) . owner [ 0 ] " => "1100 by [1000 1040]"
+  "*current->owner"               => "1100 by [1000 1040]"
+  "current[-1].owner"             => "1028 by [1000]"
+  "current->owner->name[0x1f]"    => "112f by [1000 1040]"
+  "current[1].owner->status"      => "null_pointer by [1000 1058]"
+  "current[100].owner->status"    => "unreadable by [1000 19a0]"
+  "current[-1000].owner"          => "unreadable by [1000]"
+  "current->next->owner->id"      => "unreadable by [1000 1048]"
+  "current->next->next"           => "unreadable by [1000 1048]"
+}
+
+fn refusal(text: Str) -> Text {
+  symbols = sample_symbols()
+  _ = parse(symbols, text) catch e { return "{e.at}: {e.problem}" }
+  "accepted"
+}
+
+test refusal {
+  ""                             => "0: expected a name"
+  "curent"                       => "0: there's no variable curent"
+  "current->ownr"                => "9: Job has no field ownr"
+  "current->"                    => "9: expected a name"
+  "current->share.x"             => "15: only a record can have a field x"
+  "jobs[0]->owner"               => "7: only a pointer can come before ->"
+  "*jobs[0]"                     => "0: only a pointer can follow *"
+  "jobs[0][0]"                   => "7: only an array or a pointer can have an index"
+  "jobs[4]"                      => "5: the index 4 is outside an array of 4"
+  "jobs[-1]"                     => "5: the index -1 is outside an array of 4"
+  "jobs[01]"                     => "5: an index can't begin with 0"
+  "current[9223372036854775808]" => "8: expected a 64-bit number"
+  "current->owner->name"         => "0: it has no bytes to watch"
+  "*handle"                      => "7: the record Opaque hasn't been described"
+  "handle"                       => "accepted"
+}
+
+test "a path has to be whole" {
+  symbols = sample_symbols()
+  expect parse(symbols, each("jobs[0", "(current", "current)", "current jobs")) fails BadPath { .. }
+}
+
+test "a long path is accepted, but not one that would overflow the stack" {
+  expect refusal("current" + "->next".repeat(1000)) == "accepted"
+  expect refusal("(".repeat(100_000)) == "256: the path is nested too deeply"
+}

@@ -1,0 +1,57 @@
+// A path with its names looked up, and how to follow it through memory.
+
+import ./machine { Machine }
+import ./spans { Span }
+import ./types { Architecture, load_word }
+
+// Each step leads from one address to the next.
+pub type Step = offset(i128) | follow_pointer
+
+pub data Route { start: u64, steps: List<Step> }
+
+// Why a path has no value.
+pub type Missing = null_pointer | unreadable
+
+// Returns the address that a route leads to. Whether or not it gets there, it adds each place that
+// it tried to read to `links`, since only a write to one of those can change the outcome.
+pub fn Route.follow(
+  self,
+  machine: any Machine,
+  architecture: Architecture,
+  edit links: List<Span>,
+) -> u64 fails Missing {
+  var address = @start, buffer = [u8(0); 8]
+  for step in @steps {
+    match step {
+      :offset(bytes) => address = u64.of(address + bytes) else fail Missing.unreadable
+      :follow_pointer => {
+        edit bytes = buffer[..architecture.pointer_size]
+        load_link(machine, architecture, address, edit bytes, edit links)
+        address = load_word(bytes, architecture.byte_order)
+        if address == 0 { fail Missing.null_pointer }
+      }
+    }
+  }
+
+  address
+}
+
+fn load_link(
+  machine: any Machine,
+  architecture: Architecture,
+  address: u64,
+  edit bytes: [u8],
+  edit links: List<Span>,
+) fails Missing {
+  links.push(place(architecture, address, bytes.size))
+  if not machine.load(address, edit bytes) { fail :unreadable }
+}
+
+// The span of an object, which has to lie within the machine's addresses.
+pub fn place(architecture: Architecture, address: u64, size: Size) -> Span fails Missing {
+  require size > 0
+
+  span = Span.of(address, size) else fail :unreadable
+  if span.last > architecture.last_address() { fail :unreadable }
+  span
+}
