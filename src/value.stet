@@ -1,0 +1,41 @@
+import codec
+import ./route { Missing }
+import ./types { ByteOrder, Type, load_word }
+
+// A record or an array is given as its bytes, as they lie in memory but with zeros for padding.
+pub type Value =
+  | unsigned(u64)
+  | signed(Int)
+  | float(F64)
+  | pointer(u64)
+  | bytes(List<u8>)
+  | missing(Missing)
+
+Value is Shown {
+  fn text(self) -> Text {
+    match self {
+      :unsigned(number) => "{number}"
+      :signed(number) => "{number}"
+      :float(number) => "{number}"
+      :pointer(address) => "0x{address.hex(1)}"
+      :bytes(bytes) => "bytes {codec.hex(bytes)}"
+      :missing(:null_pointer) => "<null pointer>"
+      :missing(:unreadable) => "<unreadable>"
+    }
+  }
+}
+
+// There have to be as many bytes as the type has.
+pub fn decode(type: Type, bytes: [u8], order: ByteOrder) -> Value {
+  if type.integer_bits() is some(bits) {
+    number = bits.decode(bytes, order)
+    return if bits.is_signed { :signed(Int(number)) } else { :unsigned(u64(number)) }
+  }
+
+  match type {
+    :float32 => :float(F64(F32.from_bits(u32(load_word(bytes, order)))))
+    :float64 => :float(F64.from_bits(load_word(bytes, order)))
+    :pointer(_) => :pointer(load_word(bytes, order))
+    else => :bytes(copy bytes)
+  }
+}
