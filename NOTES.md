@@ -19,3 +19,13 @@
 5. No other choice of watches would cover my paths with fewer needless bytes.
 6. Nothing that the debugged program leaves in memory, such as a null or wild pointer or a bad index,
    crashes the debugger.
+
+## Other rules
+- A path whose target has more data than all the watches together could cover is refused, even while a
+  null pointer leaves it with no target.
+- A path that has no value before a write and none after it hasn't changed, even if the reason has.
+- Floats are compared by their bits: the same NaN is no change, and 0 to -0 is one.
+- A place that can't be read is still watched, in case a write is what maps it in.
+- A record or an array is read whole, so it's unreadable if any of its bytes are, even padding.
+- A decimal index can't begin with 0, since C would read it as octal.
+- `*`, parentheses and brackets can be nested about 250 deep.

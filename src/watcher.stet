@@ -1,0 +1,213 @@
+// Shares a machine's few watches among the paths that a user has asked for.
+
+import ./cover { Limits, Planner, Watch, fewest_watches }
+import ./machine { Machine }
+import ./path { BadPath, parse }
+import ./spans { Span, any_overlaps, merge }
+import ./symbols { Symbols }
+import ./tracker { Tracker }
+import ./value { Value }
+
+// A watcher numbers its paths from 1, and never uses a number again.
+pub type PathId = distinct Int
+
+// Covering a path along with the active ones takes at least `needed` watches.
+pub data NoRoom { needed: i128, slots: Size }
+
+NoRoom is Shown {
+  fn text(self) -> Text {
+    "it takes at least {@needed} watches, and the machine has {@slots}"
+  }
+}
+
+pub data Change { id: PathId, path: Text, before: Value, after: Value }
+
+// A path has moved to where the watches can't cover it, and is no longer being watched.
+pub data Suspension { id: PathId, path: Text, reason: NoRoom }
+
+pub type Report = changed(Change) | suspended(Suspension)
+
+Change is Shown {
+  fn text(self) -> Text { "{@path} changed from {@before} to {@after}" }
+}
+
+Report is Shown {
+  fn text(self) -> Text {
+    match self {
+      :changed(change) => "{change}"
+      :suspended(suspension) => "{suspension.path} is no longer watched: {suspension.reason}"
+    }
+  }
+}
+
+// A path is only `moved` during a call, until it's been found room or suspended.
+type State = active | moved | suspended
+
+type Entry { id: PathId, text: Text, tracker: Tracker, state: State }
+
+// A watcher belongs to one machine, and takes all of that machine's watches as its own.
+pub type Watcher {
+  // In order of their ids.
+  entries: List<Entry>,
+  last_id: PathId,
+  // The bytes that the active paths depend on, merged.
+  needs: List<Span>,
+  // What the machine was last told to watch.
+  pub readonly watches: List<Watch>,
+  planner: Planner,
+  new_watches: List<Watch>,
+}
+
+pub fn Watcher.new(limits: Limits) -> Watcher {
+  Watcher {
+    entries: [],
+    last_id: 0,
+    needs: [],
+    watches: [],
+    planner: Planner(limits),
+    new_watches: [],
+  }
+}
+
+const undescribed = "parse only accepts a path whose type is fully described"
+
+// Starts to watch a path, such as "current->owner->status". It needn't have a value yet. A failure
+// changes nothing.
+pub fn Watcher.watch(edit self, edit machine: any Machine, symbols: Symbols, text: Str) -> PathId
+    fails BadPath | NoRoom {
+  path = parse(symbols, text)
+
+  // A value that could never be covered is refused before any memory is set aside for it.
+  limits = @planner.limits
+  least_data = symbols.least_data(path.type) catch _ { panic(undescribed) }
+  least = u64(least_data).ceil_div(limits.max_size)
+  if least > limits.slots { fail NoRoom { needed: least, slots: limits.slots } }
+
+  mask = symbols.mask(path.type) catch _ { panic(undescribed) }
+  tracker = Tracker(machine, symbols.architecture, path, mask)
+  @needs = needs_with(@needs, tracker, limits)
+  @last_id += 1
+  @entries.push(Entry { id: @last_id, text, tracker, state: :active })
+  @place_watches(edit machine)
+  @last_id
+}
+
+// Forgets a path, and frees the watches that only it needed. Returns false if there's no such path.
+pub fn Watcher.unwatch(edit self, edit machine: any Machine, id: PathId) -> Bool {
+  at = @position(id) else return false
+  @entries.remove(at)
+  @gather_needs()
+  @place_watches(edit machine)
+  true
+}
+
+// Whether changes to a path are being reported.
+pub fn Watcher.is_active(self, id: PathId) -> Bool {
+  @position(id) is some(at) and @entries[at].state == :active
+}
+
+// Returns the value of an active path, or none for any other.
+pub fn Watcher.value(self, id: PathId) -> Value? {
+  entry = @entries[try @position(id)]
+  if entry.state == :active { entry.tracker.value() } else { none }
+}
+
+fn Watcher.position(self, id: PathId) -> Int? { @entries.find_where(entry => entry.id == id) }
+
+// Call this when a write has trapped, once all of its bytes are in memory and before the next one.
+// It moves the watches if it has to, and returns what the user should be told: first the changes
+// and then the suspensions, each from the oldest path to the newest. If there's nothing, the trap
+// was needless and the program can go on. A call for a write that didn't trap does no harm.
+pub fn Watcher.after_write(
+  edit self,
+  edit machine: any Machine,
+  address: u64,
+  size: Size,
+) -> List<Report> {
+  if size == 0 { return [] }
+
+  // A write that runs past the top of memory may have wrapped around to the bottom.
+  written = Span.of(address, size) else return @refresh(edit machine)
+  if not any_overlaps(@needs, written) { return [] }
+  @catch_up(edit machine, written)
+}
+
+// Like `after_write`, but takes it that any byte may have changed. Call this after a trap whose
+// address or size you don't know, and after memory is mapped, unmapped or changed without a trap.
+pub fn Watcher.refresh(edit self, edit machine: any Machine) -> List<Report> {
+  @catch_up(edit machine, Span { first: 0, last: u64.max_value() })
+}
+
+fn Watcher.catch_up(edit self, edit machine: any Machine, written: Span) -> List<Report> {
+  var reports = List<Report>(), has_any_moved = false
+  for edit entry in @entries {
+    if entry.state != :active { continue }
+    update = entry.tracker.after_write(machine, written) else continue
+    if update.has_moved { (entry.state, has_any_moved) = (:moved, true) }
+    if take update.change is some((before, after)) {
+      reports.push(:changed(Change { id: entry.id, path: entry.text, before, after }))
+    }
+  }
+
+  if has_any_moved {
+    @make_room(edit reports)
+    @place_watches(edit machine)
+  }
+
+  reports
+}
+
+// Makes each path that has moved active again, or else suspends it.
+fn Watcher.make_room(edit self, edit reports: List<Report>) {
+  limits = @planner.limits
+  gather(@entries, edit @needs, state => state != :suspended)
+  if fewest_watches(@needs, limits.max_size) <= limits.slots {
+    for edit entry in @entries {
+      if entry.state == :moved { entry.state = :active }
+    }
+
+    return
+  }
+
+  // The paths that stayed where they were fitted before, so they still do.
+  @gather_needs()
+  for edit entry in @entries {
+    if entry.state != :moved { continue }
+    @needs = needs_with(@needs, entry.tracker, limits) catch reason {
+      entry.state = :suspended
+      reports.push(:suspended(Suspension { id: entry.id, path: entry.text, reason }))
+      continue
+    }
+
+    entry.state = :active
+  }
+}
+
+fn Watcher.gather_needs(edit self) { gather(@entries, edit @needs, state => state == :active) }
+
+fn gather(entries: [Entry], edit needs: List<Span>, is_wanted: fn(State) -> Bool) {
+  needs.clear()
+  for entry in entries {
+    if is_wanted(entry.state) { entry.tracker.add_needs(edit needs) }
+  }
+
+  merge(edit needs)
+}
+
+// Returns `needs` with those of one more path, if the machine can cover them all.
+fn needs_with(needs: [Span], tracker: Tracker, limits: Limits) -> List<Span> fails NoRoom {
+  var all = copy needs
+  tracker.add_needs(edit all)
+  merge(edit all)
+  needed = fewest_watches(all, limits.max_size)
+  if needed > limits.slots { fail NoRoom { needed, slots: limits.slots } }
+  all
+}
+
+// Setting a machine's watches may be slow, so that's only done when they differ.
+fn Watcher.place_watches(edit self, edit machine: any Machine) {
+  @planner.plan(@needs, edit @new_watches)
+  if @new_watches == @watches { return }
+  swap(edit @watches, edit @new_watches)
+  machine.set_watches(@watches)
+}

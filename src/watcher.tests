@@ -1,0 +1,101 @@
+import ./sample { current, heap, jobs, pointer, sample_machine, sample_symbols }
+import ./simulator { Simulator }
+
+type Session { machine: Simulator, symbols: Symbols, watcher: Watcher }
+
+// Job 0 is current, and its owner is at the start of the heap.
+fn Session.new(slots: Size) -> Session {
+  var machine = sample_machine(slots)
+  _ = machine.write(current, pointer(jobs))
+  _ = machine.write(jobs + 8, pointer(heap))
+  Session { watcher: Watcher(machine.limits), machine, symbols: sample_symbols() }
+}
+
+fn Session.watch(edit self, text: Str) -> PathId { @watcher.watch(edit @machine, @symbols, text) }
+
+// As in a real debugger, the watcher only hears of a write that traps.
+fn Session.write(edit self, address: u64, bytes: [u8]) -> Text {
+  if not @machine.write(address, bytes) { return "no trap" }
+  @watcher.after_write(edit @machine, address, bytes.size).map(report => "{report}").join("; ")
+}
+
+fn Session.watches(self) -> Text { @machine.watches.map(watch => "{watch}").join(" ") }
+
+test "the watches follow the current job's owner" {
+  var session = Session(4)
+  id = session.watch("current->owner->status")
+  expect session.watches() == "0x1000+8 0x1028+8 0x1102+1"
+  expect session.write(heap + 2, [1]) == "current->owner->status changed from 0 to 1"
+  expect session.write(heap, [1, 1]) == "no trap"
+
+  expect session.write(jobs + 32, pointer(heap + 16)) == "no trap"
+  expect session.write(current, pointer(jobs + 24)) == "current->owner->status changed from 1 to 0"
+  expect session.watches() == "0x1000+8 0x1040+8 0x1112+1"
+  expect session.write(heap + 2, [2]) == "no trap"
+
+  expect session.write(current, pointer(0))
+    == "current->owner->status changed from 0 to <null pointer>"
+  expect session.watches() == "0x1000+8"
+
+  expect session.watcher.unwatch(edit session.machine, id) and session.watches() == ""
+  expect not session.watcher.unwatch(edit session.machine, id)
+  expect session.watcher.value(id) is none and session.watch("current") != id
+}
+
+test "paths share watches, and what lies between their fields is filtered out" {
+  var session = Session(3)
+  _ = session.watch("current->owner->status")
+  level = session.watch("current->owner->level")
+  expect session.watches() == "0x1000+8 0x1028+8 0x1100+8"
+  expect session.write(heap, [1, 1]) == "" and session.write(heap + 3, [1]) == ""
+  expect session.write(heap + 2, [3, 0, 5])
+    == "current->owner->status changed from 0 to 3; current->owner->level changed from 0 to 5"
+
+  _ = session.watcher.unwatch(edit session.machine, level)
+  expect session.watches() == "0x1000+8 0x1028+8 0x1102+1"
+}
+
+test "a path that can't be covered is refused, and the others carry on" {
+  var session = Session(3)
+  _ = session.watch("current->owner->status")
+  expect session.watch("jobs[2].share") fails NoRoom { needed: 4, slots: 3 }
+  expect session.watch("jobs[2].shar") fails BadPath { .. }
+  expect session.write(heap + 2, [1]) == "current->owner->status changed from 0 to 1"
+}
+
+test "a huge array is refused without being read" {
+  var session = Session(4)
+  session.symbols.add_variable("all", 0, :array(:record("Job"), 1 << 50))
+  expect session.watch("all") fails NoRoom { needed: 0xa_0000_0000_0000, slots: 4 }
+}
+
+test "a path that moves out of reach reports its change, and is then suspended" {
+  var session = Session(4)
+  status = session.watch("current->owner->status")
+  owner = session.watch("jobs[0].owner->id")
+  _ = session.write(jobs + 32, pointer(heap + 16))
+  _ = session.write(heap + 18, [9])
+
+  expect session.write(current, pointer(jobs + 24))
+    == "current->owner->status changed from 0 to 9; current->owner->status is no longer watched: "
+      + "it takes at least 5 watches, and the machine has 4"
+
+  expect not session.watcher.is_active(status) and session.watcher.value(status) is none
+  expect session.watcher.is_active(owner) and session.watches() == "0x1028+8 0x1100+2"
+}
+
+test "refresh finds what changed without a trap" {
+  var session = Session(4)
+  id = session.watch("current->owner->id")
+  _ = session.machine.write(heap, [1, 1])
+  expect session.watcher.refresh(edit session.machine) == [
+    :changed(Change {
+      id,
+      path: "current->owner->id",
+      before: :unsigned(0),
+      after: :unsigned(257),
+    }),
+  ]
+
+  expect session.watcher.refresh(edit session.machine).is_empty()
+}
