@@ -41,6 +41,7 @@ pub type Watcher = watcher.Watcher
 pub type PathId = watcher.PathId
 pub type BadPath = path.BadPath
 pub type NoRoom = watcher.NoRoom
+pub type UnknownPath = watcher.UnknownPath
 pub type Report = watcher.Report
 pub type Change = watcher.Change
 pub type Suspension = watcher.Suspension

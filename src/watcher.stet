@@ -20,9 +20,15 @@ NoRoom is Shown {
   }
 }
 
+pub data UnknownPath { id: PathId }
+
+UnknownPath is Shown {
+  fn text(self) -> Text { "there's no path {Int(@id)}" }
+}
+
 pub data Change { id: PathId, path: Text, before: Value, after: Value }
 
-// A path has moved to where the watches can't cover it, and is no longer being watched.
+// A path has moved to where the watches can't cover it, and isn't watched until it's resumed.
 pub data Suspension { id: PathId, path: Text, reason: NoRoom }
 
 pub type Report = changed(Change) | suspended(Suspension)
@@ -99,6 +105,25 @@ pub fn Watcher.unwatch(edit self, edit machine: any Machine, id: PathId) -> Bool
   @gather_needs()
   @place_watches(edit machine)
   true
+}
+
+// Watches a suspended path again, wherever it leads now. If its value isn't what it was when it was
+// suspended, that's returned as a change. An active path is left alone. A failure changes nothing.
+pub fn Watcher.resume(edit self, edit machine: any Machine, id: PathId) -> Change?
+    fails NoRoom | UnknownPath {
+  at = @position(id) else fail UnknownPath { id }
+  if @entries[at].state == :active { return none }
+
+  // This works on a copy, so that a failure doesn't swallow a change.
+  var tracker = copy @entries[at].tracker
+  update = tracker.reload(machine)
+  @needs = needs_with(@needs, tracker, @planner.limits)
+  @entries[at].tracker = tracker
+  @entries[at].state = :active
+  @place_watches(edit machine)
+
+  (before, after) = try update.change
+  Change { id, path: @entries[at].text, before, after }
 }
 
 // Whether changes to a path are being reported.

@@ -99,3 +99,21 @@ test "refresh finds what changed without a trap" {
 
   expect session.watcher.refresh(edit session.machine).is_empty()
 }
+
+test "a resumed path reports what happened while it was suspended" {
+  var session = Session(3)
+  id = session.watch("current->owner->id")
+  expect session.watcher.resume(edit session.machine, id) is none
+
+  // Here the field straddles two blocks of eight, and so takes a fourth watch.
+  expect session.write(jobs + 8, pointer(heap + 7)).contains("no longer watched")
+  expect session.write(heap + 7, [4]) == "no trap"
+  expect session.watcher.resume(edit session.machine, id) fails NoRoom { needed: 4, slots: 3 }
+
+  expect session.write(jobs + 8, pointer(heap + 6)) == "no trap"
+  expect session.watcher.resume(edit session.machine, id) is some(change)
+    and "{change}" == "current->owner->id changed from 0 to 1024"
+
+  expect session.write(heap + 7, [0]) == "current->owner->id changed from 1024 to 0"
+  expect session.watcher.resume(edit session.machine, id + 1) fails UnknownPath { .. }
+}
