@@ -1,10 +1,10 @@
 // Turns the text of a path into a route. Paths are written as in C:
 //
-//     path    = "*" path | primary { "." name | "->" name | "[" number "]" }
+//     path    = "*" path | primary { "." name | "->" name | "[" (number | path) "]" }
 //     primary = name | "(" path ")"
 
 import scan { ParseError, Scanner }
-import ./route { Route }
+import ./route { Index, Route }
 import ./symbols { Symbols }
 import ./types { Type }
 
@@ -103,6 +103,13 @@ fn Path.add_index(edit self, symbols: Symbols, edit input: Scanner, bracket: Siz
 
   stride = symbols.size_of(@type)
   at = next_offset(edit input)
+  if input.peek() is not some('0'..='9' | '-') {
+    source = parse_path(symbols, edit input)
+    bits = source.type.integer_bits() else fail input.error_at(at, "an index has to be an integer")
+    @route.steps.push(:index(Index { route: source.route, bits, stride, count }))
+    return
+  }
+
   index = parse_number(edit input)
   if count is some(size) and not 0 <= index < size {
     fail input.error_at(at, "the index {index} is outside an array of {size}")

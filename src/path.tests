@@ -1,13 +1,17 @@
-import ./sample { current, heap, jobs, pointer, sample_machine, sample_symbols }
+import ./sample { current, heap, jobs, pointer, running, sample_machine, sample_symbols }
 import ./spans { Span }
 
-// Where a path leads, and through which links. Job 1 is current, and it alone has an owner.
+// Where a path leads, and through which links. Job 1 is current, and it alone has an owner,
+// whose id is 3. `running` is -1.
 fn followed(text: Str) -> Text {
   symbols = sample_symbols()
   var machine = sample_machine(), links = List<Span>()
   _ = machine.write(current, pointer(jobs + 24))
   _ = machine.write(jobs + 24 + 8, pointer(heap))
   _ = machine.write(jobs + 24 + 16, pointer(u64.max_value() - 9))
+
+  _ = machine.write(running, [0xff])
+  _ = machine.write(heap, [3])
 
   route = parse(symbols, text).route
   end = route.follow(machine, symbols.architecture, edit links).hex(1) catch e { e.name }
@@ -27,6 +31,10 @@ test followed {
   "current[100].owner->status"    => "unreadable by [1000 19a0]"
   "current[-1000].owner"          => "unreadable by [1000]"
   "current->next->owner->id"      => "unreadable by [1000 1048]"
+  "jobs[current->owner->id]"      => "1068 by [1000 1040 1100]"
+  "current[running]"              => "1020 by [1000 1008]"
+  "jobs[running].owner->id"       => "bad_index by [1008]"
+  "jobs[jobs[0].owner->id]"       => "null_pointer by [1028]"
   "current->next->next"           => "unreadable by [1000 1048]"
 }
 
@@ -47,6 +55,8 @@ test refusal {
   "jobs[0][0]"                   => "7: only an array or a pointer can have an index"
   "jobs[4]"                      => "5: the index 4 is outside an array of 4"
   "jobs[-1]"                     => "5: the index -1 is outside an array of 4"
+  "jobs[current]"                => "5: an index has to be an integer"
+  "jobs[]"                       => "5: expected a name"
   "jobs[01]"                     => "5: an index can't begin with 0"
   "current[9223372036854775808]" => "8: expected a 64-bit number"
   "current->owner->name"         => "0: it has no bytes to watch"
@@ -62,4 +72,6 @@ test "a path has to be whole" {
 test "a long path is accepted, but not one that would overflow the stack" {
   expect refusal("current" + "->next".repeat(1000)) == "accepted"
   expect refusal("(".repeat(100_000)) == "256: the path is nested too deeply"
+  expect refusal("jobs[".repeat(100_000)).ends_with("the path is nested too deeply")
+  expect refusal("jobs[".repeat(120) + "running" + "].owner->id".repeat(120)) == "accepted"
 }

@@ -2,15 +2,18 @@
 
 import ./machine { Machine }
 import ./spans { Span }
-import ./types { Architecture, load_word }
+import ./types { Architecture, Bits, load_word }
 
 // Each step leads from one address to the next.
-pub type Step = offset(i128) | follow_pointer
+pub type Step = offset(i128) | follow_pointer | index(Index)
+
+// An index that's read from memory, as in `jobs[running]`. Only an array has a `count`.
+pub data Index { route: Route, bits: Bits, stride: Size, count: Size? }
 
 pub data Route { start: u64, steps: List<Step> }
 
 // Why a path has no value.
-pub type Missing = null_pointer | unreadable
+pub type Missing = null_pointer | bad_index | unreadable
 
 // Returns the address that a route leads to. Whether or not it gets there, it adds each place that
 // it tried to read to `links`, since only a write to one of those can change the outcome.
@@ -20,7 +23,7 @@ pub fn Route.follow(
   architecture: Architecture,
   edit links: List<Span>,
 ) -> u64 fails Missing {
-  var address = @start, buffer = [u8(0); 8]
+  var address = @start, buffer = [u8(0); 9]
   for step in @steps {
     match step {
       :offset(bytes) => address = u64.of(address + bytes) else fail Missing.unreadable
@@ -29,6 +32,14 @@ pub fn Route.follow(
         load_link(machine, architecture, address, edit bytes, edit links)
         address = load_word(bytes, architecture.byte_order)
         if address == 0 { fail Missing.null_pointer }
+      }
+      :index(index) => {
+        source = index.route.follow(machine, architecture, edit links)
+        edit bytes = buffer[..index.bits.size()]
+        load_link(machine, architecture, source, edit bytes, edit links)
+        item = index.bits.decode(bytes, architecture.byte_order)
+        if index.count is some(count) and not 0 <= item < count { fail Missing.bad_index }
+        address = u64.of(address + item * index.stride) else fail Missing.unreadable
       }
     }
   }

@@ -7,6 +7,7 @@ import ./types { Bits }
 
 // Where the variables are. From `heap` on, there's room for jobs and users.
 pub const current: u64 = 0x1000
+pub const running: u64 = 0x1008
 pub const jobs: u64 = 0x1020
 pub const heap: u64 = 0x1100
 
@@ -28,6 +29,7 @@ pub fn sample_symbols() -> Symbols {
   ])
 
   symbols.add_variable("current", current, :pointer(:record("Job")))
+  symbols.add_variable("running", running, :signed(1))
   symbols.add_variable("handle", 0x1010, :pointer(:record("Opaque")))
   symbols.add_variable("jobs", jobs, :array(:record("Job"), 4))
   symbols

@@ -20,6 +20,7 @@ Value is Shown {
       :pointer(address) => "0x{address.hex(1)}"
       :bytes(bytes) => "bytes {codec.hex(bytes)}"
       :missing(:null_pointer) => "<null pointer>"
+      :missing(:bad_index) => "<index out of range>"
       :missing(:unreadable) => "<unreadable>"
     }
   }

@@ -1,4 +1,4 @@
-import ./sample { current, heap, jobs, pointer, sample_machine, sample_symbols }
+import ./sample { current, heap, jobs, pointer, running, sample_machine, sample_symbols }
 import ./simulator { Simulator }
 
 type Session { machine: Simulator, symbols: Symbols, watcher: Watcher }
@@ -116,4 +116,15 @@ test "a resumed path reports what happened while it was suspended" {
 
   expect session.write(heap + 7, [0]) == "current->owner->id changed from 1024 to 0"
   expect session.watcher.resume(edit session.machine, id + 1) fails UnknownPath { .. }
+}
+
+test "an index in memory is a link, just as a pointer is" {
+  var session = Session(4)
+  _ = session.watch("jobs[running].owner")
+  expect session.watches() == "0x1008+1 0x1028+8"
+  expect session.write(running, [1]) == "jobs[running].owner changed from 0x1100 to 0x0"
+  expect session.watches() == "0x1008+1 0x1040+8"
+  expect session.write(running, [4])
+    == "jobs[running].owner changed from 0x0 to <index out of range>"
+  expect session.watches() == "0x1008+1"
 }
