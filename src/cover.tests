@@ -1,4 +1,5 @@
 import random
+import ./plain_cover { plain_best }
 import ./spans { merge }
 
 const top = u64.max_value()
@@ -30,21 +31,6 @@ test "all of memory can be covered" {
   expect fewest_watches([Span { first: 0, last: top }], 1) == i128(top) + 1
 }
 
-// The plain version. It goes from left to right, and tries each size for the first byte that's not
-// covered yet. Returns the fewest bytes, and then the fewest watches, or none if there's no cover.
-fn plain_best(needed: [Int], slots: Int, sizes: [Int]) -> (Int, Int)? {
-  first = needed.first() else return (0, 0)
-  if slots == 0 { return none }
-
-  sizes
-    .filter_map(size => {
-      end = first / size * size + size
-      (bytes, count) = try plain_best(needed.filter(address => address >= end), slots - 1, sizes)
-      some((bytes + size, count + 1))
-    })
-    .min()
-}
-
 // Plans for the bytes at `base + needed[i]`, and compares that with the plain version.
 fn expect_best_plan(edit planner: Planner, base: u64, needed: [Int]) {
   limits = planner.limits
@@ -52,7 +38,7 @@ fn expect_best_plan(edit planner: Planner, base: u64, needed: [Int]) {
   var spans = needed.map(at => Span { first: base + u64(at), last: base + u64(at) })
   merge(edit spans)
 
-  best = plain_best(needed, limits.slots, sizes)
+  best = plain_best(needed.map(at => i128(base) + at), limits.slots, sizes)
   expect (best is not none) == (fewest_watches(spans, limits.max_size) <= limits.slots)
   if best is none { return }
 

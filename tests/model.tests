@@ -1,0 +1,270 @@
+// Runs a watcher beside a plain model, which works out every path afresh after every write. The
+// watcher only hears of the writes that trap.
+
+import random
+import watchpath { Architecture, Bits, Change, Field, Limits, Missing, NoRoom, PathId, Report }
+import watchpath { Simulator, Suspension, Symbols, Value, Watcher }
+import ../src/plain_cover { plain_best }
+
+const memory_size = 128
+const node_size = 14
+
+// Each path has a case of the same name in `Walk.value`.
+table Wanted | source: Str {
+  head       | "head"
+  count      | "head->count"
+  flag       | "head->flag"
+  node       | "*head"
+  next_count | "head->next->count"
+  picked     | "table[pick]->count"
+  flagged    | "table[head->flag]"
+  neighbor   | "head[pick].count"
+}
+
+fn symbols_for(architecture: Architecture, base: u64) -> Symbols {
+  var symbols = Symbols(architecture)
+  symbols.add_record("Node", node_size, [
+    Field { name: "flag", offset: 0, type: :bit_field(Bits { skip: 1, width: 2 }) },
+    Field { name: "count", offset: 2, type: :unsigned(2) },
+    Field { name: "next", offset: 4, type: :pointer(:record("Node")) },
+  ])
+
+  symbols.add_variable("head", base, :pointer(:record("Node")))
+  symbols.add_variable("pick", base + 9, :signed(1))
+  symbols.add_variable("table", base + 16, :array(:pointer(:record("Node")), 3))
+  symbols
+}
+
+// One evaluation of a path, which notes each byte that it depends on.
+type Walk { architecture: Architecture, base: i128, memory: List<u8>, needs: List<i128> = [] }
+
+// Reads an object, and depends on those of its bytes that aren't padding.
+fn Walk.load(edit self, address: i128, mask: [u8]) -> List<u8> fails Missing {
+  var end: i128 = 1
+  for _ in 0..@architecture.pointer_size { end *= 256 }
+  if address < 0 or address + mask.size > end { fail :unreadable }
+  for at, bits in mask {
+    if bits != 0 { @needs.push(address + at) }
+  }
+
+  if address < @base or address + mask.size > @base + memory_size { fail :unreadable }
+  List.filled_by(mask.size, at => @memory[Int(address - @base) + at] & mask[at])
+}
+
+fn Walk.number(edit self, address: i128, size: Size) -> i128 fails Missing {
+  var bytes = @load(address, List.filled(size, u8(0xff))), number: i128 = 0
+  if @architecture.byte_order == :little { bytes.reverse() }
+  for byte in bytes { number = number * 256 + byte }
+  number
+}
+
+fn Walk.target(edit self, pointer: i128) -> i128 fails Missing {
+  address = @number(pointer, @architecture.pointer_size)
+  if address == 0 { fail :null_pointer }
+  address
+}
+
+fn Walk.flag_unit(self) -> u8 {
+  if @architecture.byte_order == :little { 2 } else { 32 }
+}
+
+fn Walk.flag(edit self) -> i128 fails Missing { @number(@target(@base), 1) / @flag_unit() % 4 }
+
+fn Walk.pick(edit self) -> i128 fails Missing { (@number(@base + 9, 1) + 128) % 256 - 128 }
+
+fn Walk.table_item(self, index: i128) -> i128 fails Missing {
+  if not 0 <= index < 3 { fail :bad_index }
+  @base + 16 + index * @architecture.pointer_size
+}
+
+fn Walk.count(edit self, node: i128) -> Value fails Missing { :unsigned(u64(@number(node + 2, 2))) }
+
+fn Walk.value(edit self, wanted: Wanted) -> Value fails Missing {
+  size = @architecture.pointer_size
+  match wanted {
+    :head => :pointer(u64(@number(@base, size)))
+    :count => @count(@target(@base))
+    :flag => :unsigned(u64(@flag()))
+    :node => {
+      mask = List.filled_by(node_size, at => {
+        if at == 0 { 3 * @flag_unit() } else if 2 <= at < 4 + size { u8(0xff) } else { 0 }
+      })
+
+      :bytes(@load(@target(@base), mask))
+    }
+    :next_count => @count(@target(@target(@base) + 4))
+    :picked => @count(@target(@table_item(@pick())))
+    :flagged => :pointer(u64(@number(@table_item(@flag()), size)))
+    :neighbor => @count(@target(@base) + @pick() * node_size)
+  }
+}
+
+type Modeled { id: PathId, wanted: Wanted, value: Value, needs: List<i128>, is_active: Bool }
+
+type World {
+  start: Walk,
+  paths: List<Modeled>,
+  machine: Simulator,
+  symbols: Symbols,
+  watcher: Watcher,
+}
+
+fn World.evaluate(self, id: PathId, wanted: Wanted) -> Modeled {
+  var walk = copy @start
+  value: Value = walk.value(wanted) catch reason { :missing(reason) }
+  Modeled { id, wanted, value, needs: walk.needs, is_active: true }
+}
+
+fn World.needs(self) -> List<i128> {
+  @paths.filter(path => path.is_active).flat_map(path => copy path.needs).sorted()
+}
+
+fn World.shortage(self, path: Modeled) -> NoRoom? {
+  limits = @machine.limits
+  var blocks = (@needs() + path.needs).sorted().map(address => address / limits.max_size)
+  blocks.dedup()
+  if blocks.size > limits.slots {
+    NoRoom { needed: blocks.size, slots: limits.slots }
+  } else {
+    none
+  }
+}
+
+fn change_between(before: Modeled, after: Modeled) -> Change? {
+  if before.value == after.value or (before.value is :missing(_) and after.value is :missing(_)) {
+    return none
+  }
+
+  Change { id: before.id, path: before.wanted.source, before: before.value, after: after.value }
+}
+
+fn World.watch(edit self, wanted: Wanted) {
+  limits = @machine.limits
+  shortage = @shortage(@evaluate(0, wanted))
+  id = @watcher.watch(edit @machine, @symbols, wanted.source) catch NoRoom(_) {
+    is_too_large = wanted == :node
+      and u64(3 + @start.architecture.pointer_size) > u64(limits.slots) * limits.max_size
+
+    expect shortage is not none or is_too_large
+    return
+  }
+
+  expect shortage is none
+  @paths.push(@evaluate(id, wanted))
+}
+
+fn World.resume(edit self, at: Int) {
+  before = copy @paths[at]
+  after = @evaluate(before.id, before.wanted)
+  if @shortage(after) is not none {
+    expect @watcher.resume(edit @machine, before.id) fails NoRoom { .. }
+    return
+  }
+
+  expect @watcher.resume(edit @machine, before.id) == change_between(before, after)
+  @paths[at] = after
+}
+
+fn World.write(edit self, offset: Int, bytes: [u8]) {
+  @start.memory[offset..offset + bytes.size].copy_from(bytes)
+  var expected = List<Report>(), moved = List<Int>()
+  for at in 0..@paths.size {
+    before = copy @paths[at]
+    if not before.is_active { continue }
+    after = @evaluate(before.id, before.wanted)
+    if change_between(before, after) is some(change) { expected.push(:changed(change)) }
+    if after.needs != before.needs { moved.push(at) }
+    @paths[at] = Modeled { ..after, is_active: after.needs == before.needs }
+  }
+
+  for at in moved {
+    if @shortage(@paths[at]) is some(reason) {
+      path = @paths[at]
+      expected.push(:suspended(Suspension { id: path.id, path: path.wanted.source, reason }))
+    } else {
+      @paths[at].is_active = true
+    }
+  }
+
+  address = u64(@start.base + offset)
+  has_trapped = @machine.write(address, bytes)
+  expect expected
+    == if has_trapped { @watcher.after_write(edit @machine, address, bytes.size) } else { [] }
+}
+
+// Mostly writes pointers and small indexes where the paths will find them, and sometimes junk.
+fn World.write_something(edit self, edit rng: random.Rng) {
+  size = @start.architecture.pointer_size
+  nodes = [48, 64, 80, 48 + node_size, rng.below(memory_size - node_size), memory_size - 8]
+  node = nodes[rng.below(5)]
+  match rng.below(8) {
+    0..=3 => {
+      address = match rng.below(10) {
+        0 => u64(0)
+        1 => u64.max_value() - u64(rng.below(16))
+        else => u64(@start.base + nodes[rng.below(6)])
+      }
+
+      var bytes = copy address.le_bytes()[..size]
+      if @start.architecture.byte_order == :big { bytes.reverse() }
+      @write([0, 16 + size * rng.below(3), node + 4][rng.below(3)], bytes)
+    }
+    4 => @write(9, [u8.wrap(rng.below(5) - 1)])
+    5 | 6 => @write(node + rng.below(node_size) / 2, [u8(rng.below(256))])
+    else => {
+      offset = rng.below(memory_size)
+      length = min(rng.below(24), memory_size - offset)
+      @write(offset, List.filled_by(length, _ => u8(rng.below(256))))
+    }
+  }
+}
+
+fn World.expect_agreement(self) {
+  for path in @paths {
+    expect @watcher.is_active(path.id) == path.is_active
+    expect @watcher.value(path.id) == if path.is_active { some(path.value) } else { none }
+  }
+
+  watches = @machine.watches
+  limits = @machine.limits
+  needs = @needs()
+  sizes = [1, 2, 4, 8, 16, 32].filter(size => limits.min_size <= size <= limits.max_size)
+  expect needs.all(address => watches.any(watch => 0 <= address - watch.address < watch.size))
+  expect plain_best(needs, limits.slots, sizes)
+    == (watches.sum(watch => Int(watch.size)), watches.size)
+}
+
+test "a watcher agrees with working out every path after every write" (seed: u64) {
+  var rng = random.new(seed)
+  architecture = Architecture {
+    pointer_size: 2 << rng.below(3),
+    byte_order: if rng.below(2) == 0 { :little } else { :big },
+  }
+
+  base = if rng.below(2) == 0 { 0x100 } else { architecture.last_address() - (memory_size - 1) }
+  min_size = u64(1) << rng.below(3)
+  limits = Limits { slots: 2 + rng.below(5), min_size, max_size: min_size << (1 + rng.below(3)) }
+  var world = World {
+    start: Walk { architecture, base, memory: List.filled(memory_size, u8(0)) },
+    paths: [],
+    machine: Simulator(limits, base, memory_size),
+    symbols: symbols_for(architecture, base),
+    watcher: Watcher(limits),
+  }
+
+  for _ in 0..200 {
+    step = rng.below(16)
+    if world.paths.is_empty() or (step < 2 and world.paths.size < 5) {
+      world.watch(Wanted.all[rng.below(Wanted.all.size)])
+    } else if step == 2 {
+      path = world.paths.remove(rng.below(world.paths.size))
+      expect world.watcher.unwatch(edit world.machine, path.id)
+    } else if step < 6 {
+      world.resume(rng.below(world.paths.size))
+    } else {
+      world.write_something(edit rng)
+    }
+
+    world.expect_agreement()
+  }
+}
