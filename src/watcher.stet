@@ -56,6 +56,8 @@ pub type Watcher {
   // In order of their ids.
   entries: List<Entry>,
   last_id: PathId,
+  // The top of the debugged program's memory.
+  last_address: u64,
   // The bytes that the active paths depend on, merged.
   needs: List<Span>,
   // What the machine was last told to watch.
@@ -68,6 +70,7 @@ pub fn Watcher.new(limits: Limits) -> Watcher {
   Watcher {
     entries: [],
     last_id: 0,
+    last_address: u64.max_value(),
     needs: [],
     watches: [],
     planner: Planner(limits),
@@ -92,6 +95,7 @@ pub fn Watcher.watch(edit self, edit machine: any Machine, symbols: Symbols, tex
   mask = symbols.mask(path.type) catch _ { panic(undescribed) }
   tracker = Tracker(machine, symbols.architecture, path, mask)
   @needs = needs_with(@needs, tracker, limits)
+  @last_address = min(@last_address, symbols.architecture.last_address())
   @last_id += 1
   @entries.push(Entry { id: @last_id, text, tracker, state: :active })
   @place_watches(edit machine)
@@ -152,7 +156,9 @@ pub fn Watcher.after_write(
   if size == 0 { return [] }
 
   // A write that runs past the top of memory may have wrapped around to the bottom.
-  written = Span.of(address, size) else return @refresh(edit machine)
+  if i128(address) + size - 1 > @last_address { return @refresh(edit machine) }
+
+  written = Span { first: address, last: address + u64(size - 1) }
   if not any_overlaps(@needs, written) { return [] }
   @catch_up(edit machine, written)
 }

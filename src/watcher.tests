@@ -1,5 +1,6 @@
 import ./sample { current, heap, jobs, pointer, running, sample_machine, sample_symbols }
 import ./simulator { Simulator }
+import ./types { Architecture }
 
 type Session { machine: Simulator, symbols: Symbols, watcher: Watcher }
 
@@ -127,4 +128,16 @@ test "an index in memory is a link, just as a pointer is" {
   expect session.write(running, [4])
     == "jobs[running].owner changed from 0x0 to <index out of range>"
   expect session.watches() == "0x1008+1"
+}
+
+test "a write that wraps around the top of memory is noticed at the bottom" {
+  architecture = Architecture { pointer_size: each(2, 8) }
+  var machine = Simulator(Limits { slots: 1, max_size: 1 }, 0, 1), symbols = Symbols(architecture)
+  symbols.add_variable("first", 0, :unsigned(1))
+  var watcher = Watcher(machine.limits)
+  _ = watcher.watch(edit machine, symbols, "first")
+
+  _ = machine.write(0, [1])
+  expect watcher.after_write(edit machine, 0, 0).is_empty()
+  expect watcher.after_write(edit machine, architecture.last_address(), 2).size == 1
 }
