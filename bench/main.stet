@@ -1,0 +1,75 @@
+// Times what a debugger pays for each kind of write, the simulated machine's own work included.
+
+import watchpath { Field, Limits, Simulator, Symbols, Watcher }
+
+// `jobs` is an array of pointers at `base`. Each job has two copies on the heap, to switch between.
+const base: u64 = 0x1000
+const heap: u64 = 0x10_0000
+const buffer: u64 = 0x100_0000
+const buffer_items = 1 << 20
+
+type Rig { symbols: Symbols, machine: Simulator, watcher: Watcher }
+
+fn job_at(job: Int, version: Int) -> u64 { heap + u64(job * 200 + version % 2 * 72) }
+
+fn Rig.new(limits: Limits, job_count: Size) -> Rig {
+  var symbols = Symbols()
+  symbols.add_record("Job", 8, [
+    Field { name: "status", offset: 0, type: :unsigned(1) },
+    Field { name: "ticks", offset: 4, type: :unsigned(4) },
+  ])
+
+  symbols.add_variable("jobs", base, :array(:pointer(:record("Job")), job_count))
+  symbols.add_variable("buffer", buffer, :array(:record("Job"), buffer_items))
+
+  var machine = Simulator(limits, 0, Size(buffer) + 8 * buffer_items), watcher = Watcher(limits)
+  for job in 0..job_count {
+    _ = machine.write(base + u64(8 * job), job_at(job, 0).le_bytes())
+    _ = watcher.watch(edit machine, symbols, "jobs[{job}]->status")
+  }
+
+  Rig { symbols, machine, watcher }
+}
+
+// Returns the number of reports. The watcher is called even if the write didn't trap.
+fn Rig.write(edit self, address: u64, bytes: [u8]) -> Int {
+  _ = @machine.write(address, bytes)
+  @watcher.after_write(edit @machine, address, bytes.size).size
+}
+
+fn time<E>(name: Str, count: Int, work: fn(Int) -> Int fails E) fails E {
+  start = Clock.monotonic()
+  var reports = 0
+  for round in 1..=count { reports += work(round) }
+  nanoseconds = (Clock.monotonic() - start).micros() * 1000 / count
+  Console.print(
+    "  {name.pad_end(24)}{nanoseconds.with_commas().pad_start(12)} ns, {reports} reports"
+  )
+}
+
+fn time_writes(limits: Limits, job_count: Size, count: Int) {
+  Console.print("{job_count} paths on {limits.slots} watches of up to {limits.max_size} bytes")
+  var rig = Rig(limits, job_count)
+  time("a neighbor", count, round => rig.write(job_at(0, 0) + 1, [u8.wrap(round)]))
+  time("the same value", count, _ => rig.write(job_at(0, 0), [0]))
+  time("a new value", count, round => rig.write(job_at(0, 0), [u8(round % 2)]))
+  time("a redirected pointer", count, round => rig.write(base, job_at(0, round).le_bytes()))
+}
+
+fn main() {
+  time_writes(Limits { slots: 4, max_size: 8 }, 2, 2_000_000)
+  time_writes(Limits { slots: 16, max_size: 1 << 31 }, 32, 200_000)
+  time_writes(Limits { slots: 16, max_size: 1 << 31 }, 2000, 10_000)
+
+  Console.print("an array of {buffer_items} padded records, and a path beside it")
+  var rig = Rig(Limits { slots: 16, max_size: 1 << 31 }, 1)
+  time("starting to watch", 1, _ => {
+    _ = rig.watcher.watch(edit rig.machine, rig.symbols, "buffer")
+    0
+  })
+
+  time("padding", 200_000, round => rig.write(buffer + u64(8 * round + 2), [1]))
+  time("the same value", 200_000, round => rig.write(buffer + u64(8 * round), [0]))
+  time("a new value", 20, round => rig.write(buffer + u64(8 * round), [1]))
+  time("a redirected pointer", 20, round => rig.write(base, job_at(0, round).le_bytes()))
+}
