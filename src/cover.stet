@@ -35,11 +35,26 @@ pub fn fewest_watches(spans: [Span], max_size: WatchSize) -> i128 {
   count
 }
 
+// Whether a span's size is a power of two, and its address a multiple of that.
+spec fn is_block(span: Span) -> Bool {
+  varying = span.first ^ span.last
+  (varying & (varying +% 1)) == 0 and (span.first & varying) == 0
+}
+
 // The smallest aligned block that holds a span, and has at least `min_size` bytes.
 fn block_around(span: Span, min_size: WatchSize) -> Span {
-  differing = (span.first ^ span.last) | (min_size - 1)
-  low_bits = if differing == 0 { 0 } else { u64.max_value() >> differing.leading_zeros() }
+  claim result.first <= span.first and span.last <= result.last
+  claim is_block(result) and result.last - result.first + 1 >= min_size
+
+  low_bits = fill_low_bits((span.first ^ span.last) | (min_size - 1))
   Span { first: span.first & ~low_bits, last: span.first | low_bits }
+}
+
+// Sets every bit below the highest one that's set.
+fn fill_low_bits(bits: u64) -> u64 {
+  claim (result & bits) == bits and (result & (result +% 1)) == 0
+
+  if bits == 0 { 0 } else { u64.max_value() >> bits.leading_zeros() }
 }
 
 type Node {
@@ -61,6 +76,14 @@ pub fn Planner.new(limits: Limits) -> Planner { Planner { limits, nodes: [], cos
 // address. Among plans that are equally good, it takes one with the fewest watches. The spans have
 // to fit, which `fewest_watches` tells.
 pub fn Planner.plan(edit self, spans: [Span], edit watches: List<Watch>) {
+  proved require is_merged(spans)
+  tested claim watches.size <= @limits.slots
+  tested claim watches.all(watch => @limits.min_size <= watch.size <= @limits.max_size)
+  tested claim every i in 1..watches.size { watches[i - 1].last() < watches[i].address }
+  tested claim every span in spans {
+    watches.sum(watch => bytes_in_both(span, watch)) == span.last - span.first + 1
+  }
+
   watches.clear()
   if spans.is_empty() { return }
 
@@ -74,10 +97,15 @@ pub fn Planner.plan(edit self, spans: [Span], edit watches: List<Watch>) {
   @add_watches(root, used, edit watches)
 }
 
+spec fn bytes_in_both(span: Span, watch: Watch) -> Int {
+  max(min(span.last, watch.last()) - max(span.first, watch.address) + 1, 0)
+}
+
 fn Planner.cost(self, node: Size, spare: Int) -> i128 { @costs[@nodes[node].table + spare] }
 
 // Builds the tree for what lies inside `window` of these spans, which all overlap it. Returns its
-// root. Each level at least halves the window, so there are at most 65.
+// root.
+// allow(may-not-terminate): each level at least halves the window, so there are at most 65.
 fn Planner.add_node(edit self, spans: [Span], window: Span, spare: Size) -> Size {
   needed = Span {
     first: max(spans[0].first, window.first),
@@ -126,6 +154,7 @@ fn Planner.best_share(self, low: Size, high: Size, spare: Int) -> Share {
   best
 }
 
+// allow(may-not-terminate): it goes down the tree that add_node built.
 fn Planner.add_watches(self, at: Size, spare: Int, edit watches: List<Watch>) {
   node = @nodes[at]
   if node.halves is some((low, high)) and (node.is_too_large or spare > 0) {

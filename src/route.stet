@@ -1,5 +1,7 @@
 // A path with its names looked up, and how to follow it through memory.
 
+must only panic explicitly
+
 import ./machine { Machine }
 import ./spans { Span }
 import ./types { Architecture, Bits, load_word }
@@ -54,6 +56,8 @@ fn load_link(
   edit bytes: [u8],
   edit links: List<Span>,
 ) fails Missing {
+  require bytes.size > 0
+
   links.push(place(architecture, address, bytes.size))
   if not machine.load(address, edit bytes) { fail :unreadable }
 }
@@ -61,6 +65,10 @@ fn load_link(
 // The span of an object, which has to lie within the machine's addresses.
 pub fn place(architecture: Architecture, address: u64, size: Size) -> Span fails Missing {
   require size > 0
+  claim fails == (address + size - 1 > architecture.last_address())
+  claim if succeeds {
+    result.first == address and result.last == address + size - 1
+  }
 
   span = Span.of(address, size) else fail :unreadable
   if span.last > architecture.last_address() { fail :unreadable }

@@ -110,6 +110,7 @@ internal fn Symbols.least_data(self, type: Type) -> Size fails SymbolError {
 }
 
 // For each of a type's bytes, the bits that aren't padding.
+// allow(may-not-terminate): a record can only hold those that were described before it.
 internal fn Symbols.mask(self, type: Type) -> List<u8> fails SymbolError {
   match type {
     :bit_field(bits) => bits.mask(@architecture.byte_order)

@@ -3,7 +3,7 @@
 import ./machine { Machine }
 import ./path { Path }
 import ./route { Missing, place }
-import ./spans { Span, any_overlaps }
+import ./spans { Span, any_overlaps, is_merged }
 import ./types { Architecture }
 import ./value { Value, decode }
 
@@ -25,6 +25,7 @@ pub type Tracker {
   new_links: List<Span>,
   new_bytes: List<u8>,
 }
+  claim is_merged(@pieces)
 
 pub data Update { has_moved: Bool, change: (Value, Value)? }
 
@@ -52,8 +53,12 @@ pub fn Tracker.new(
 }
 
 fn pieces_of(mask: [u8]) -> List<Span> {
+  claim is_merged(result)
+
   var pieces = List<Span>()
   for at, bits in mask {
+    invariant is_merged(pieces) and every piece in pieces { piece.last < at }
+
     if bits == 0 { continue }
     if edit pieces.last() is some(piece) and piece.last + 1 == at {
       piece.last = u64(at)

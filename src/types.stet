@@ -1,5 +1,7 @@
 // The types of the debugged program, and how their numbers are stored.
 
+must only panic explicitly
+
 pub type ByteOrder = little | big
 pub type IntegerSize = Int where 1 <= it <= 8
 

@@ -3,7 +3,7 @@
 import ./cover { Limits, Planner, Watch, fewest_watches }
 import ./machine { Machine }
 import ./path { BadPath, parse }
-import ./spans { Span, any_overlaps, merge }
+import ./spans { Span, any_overlaps, is_merged, merge }
 import ./symbols { Symbols }
 import ./tracker { Tracker }
 import ./value { Value }
@@ -58,13 +58,14 @@ pub type Watcher {
   last_id: PathId,
   // The top of the debugged program's memory.
   last_address: u64,
-  // The bytes that the active paths depend on, merged.
+  // The bytes that the active paths depend on.
   needs: List<Span>,
   // What the machine was last told to watch.
   pub readonly watches: List<Watch>,
   planner: Planner,
   new_watches: List<Watch>,
 }
+  claim is_merged(@needs)
 
 pub fn Watcher.new(limits: Limits) -> Watcher {
   Watcher {
