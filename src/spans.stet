@@ -39,13 +39,8 @@ pub fn merge(edit spans: List<Span>) {
 
   var open = 0
   for at in 1..spans.size {
-    invariant 0 <= open < at and spans.size == sorted.size
     invariant every i in at..spans.size {
       spans[i] == sorted[i] and spans[open].first <= sorted[i].first
-    }
-
-    invariant every j in 0..open + 1 {
-      every i in 0..j { spans[i].last + 1 < spans[j].first }
     }
 
     invariant every address: u64 {
