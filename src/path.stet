@@ -33,7 +33,10 @@ pub fn parse(symbols: Symbols, text: Str) -> Path fails BadPath {
 fn parse_whole(symbols: Symbols, edit input: Scanner) -> Path {
   path = parse_path(symbols, edit input)
   input.expect_end()
-  if symbols.least_data(path.type) == 0 { fail input.error_at(0, "it has no bytes to watch") }
+  if symbols.size_of(path.type) == 0 or symbols.least_data(path.type) == 0 {
+    fail input.error_at(0, "it has no bytes to watch")
+  }
+
   path
 }
 

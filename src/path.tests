@@ -64,6 +64,12 @@ test refusal {
   "handle"                       => "accepted"
 }
 
+test "a target that's too large to exist is refused" {
+  var symbols = sample_symbols()
+  symbols.add_variable("vast", 0, :pointer(:array(:record("Job"), (1 << 56) / 22)))
+  expect parse(symbols, "*vast") fails BadPath { problem: "an array has more than 2^56 bytes", .. }
+}
+
 test "a path has to be whole" {
   symbols = sample_symbols()
   expect parse(symbols, each("jobs[0", "(current", "current)", "current jobs")) fails BadPath { .. }

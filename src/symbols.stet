@@ -114,7 +114,7 @@ internal fn Symbols.least_data(self, type: Type) -> Size fails SymbolError {
 internal fn Symbols.mask(self, type: Type) -> List<u8> fails SymbolError {
   match type {
     :bit_field(bits) => bits.mask(@architecture.byte_order)
-    :array(item, count) => if count == 0 { [] } else { @mask(item).repeat(count) }
+    :array(item, count) => if @size_of(type) == 0 { [] } else { @mask(item).repeat(count) }
     :record(name) => {
       record = @record(name)
       var mask = List.filled(record.size, u8(0))

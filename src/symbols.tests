@@ -14,6 +14,13 @@ test "a mask leaves out padding, in nested records, arrays and bit fields" {
   expect symbols.mask(:record("Outer")) == [0, 0x87, 0, 0xff, 0x87, 0, 0xff, 0]
 }
 
+test "a vast array of empty items adds nothing to a mask" {
+  var symbols = Symbols()
+  nothing = field_at("nothing", 0, :array(:array(:float64, 0), 1 << 55))
+  symbols.add_record("A", 2, [nothing, field_at("byte", 1, :signed(1))])
+  expect symbols.mask(:record("A")) == [0, 0xff]
+}
+
 test "a record can point to itself, but can't hold itself" {
   var symbols = Symbols(Architecture { pointer_size: 4 })
   expect symbols.add_record("Node", 4, [
