@@ -1,15 +1,16 @@
 import ./sample { current, heap, jobs, pointer, running, sample_machine, sample_symbols }
 import ./simulator { Simulator }
+import ./strict_machine { StrictMachine }
 import ./types { Architecture }
 
-type Session { machine: Simulator, symbols: Symbols, watcher: Watcher }
+type Session { machine: StrictMachine, symbols: Symbols, watcher: Watcher }
 
 // Job 0 is current, and its owner is at the start of the heap.
 fn Session.new(slots: Size) -> Session {
-  var machine = sample_machine(slots)
+  var machine = StrictMachine { simulator: sample_machine(slots) }
   _ = machine.write(current, pointer(jobs))
   _ = machine.write(jobs + 8, pointer(heap))
-  Session { watcher: Watcher(machine.limits), machine, symbols: sample_symbols() }
+  Session { watcher: Watcher(machine.simulator.limits), machine, symbols: sample_symbols() }
 }
 
 fn Session.watch(edit self, text: Str) -> PathId { @watcher.watch(edit @machine, @symbols, text) }
@@ -20,7 +21,11 @@ fn Session.write(edit self, address: u64, bytes: [u8]) -> Text {
   @watcher.after_write(edit @machine, address, bytes.size).map(report => "{report}").join("; ")
 }
 
-fn Session.watches(self) -> Text { @machine.watches.map(watch => "{watch}").join(" ") }
+fn Session.refresh(edit self) -> Text {
+  @watcher.refresh(edit @machine).map(report => "{report}").join("; ")
+}
+
+fn Session.watches(self) -> Text { @machine.simulator.watches.map(watch => "{watch}").join(" ") }
 
 test "the watches follow the current job's owner" {
   var session = Session(4)
@@ -140,4 +145,87 @@ test "a write that wraps around the top of memory is noticed at the bottom" {
   _ = machine.write(0, [1])
   expect watcher.after_write(edit machine, 0, 0).is_empty()
   expect watcher.after_write(edit machine, architecture.last_address(), 2).size == 1
+}
+
+test "a write that maps in a target or a link is reported" {
+  var session = Session(4)
+  session.machine.set_mapped(jobs + 8, 8, false)
+  session.machine.set_mapped(heap, 16, false)
+  id = session.watch("current->owner->id")
+  expect session.watcher.value(id) == :missing(:unreadable)
+  expect session.watches() == "0x1000+8 0x1028+8"
+
+  expect session.write(jobs + 8, pointer(heap)) == ""
+  expect session.write(heap, [7]) == ""
+  expect session.write(heap + 1, [0]) == "current->owner->id changed from <unreadable> to 7"
+}
+
+test "refresh reports a value that's unmapped, and again when it's back" {
+  var session = Session(4)
+  id = session.watch("current->owner->id")
+  address = each(current + 7, jobs + 8, heap + 1)
+  session.machine.set_mapped(address, 1, false)
+  expect session.refresh() == "current->owner->id changed from 0 to <unreadable>"
+  expect session.watcher.value(id) == :missing(:unreadable) and session.refresh() == ""
+
+  session.machine.set_mapped(address, 1, true)
+  expect session.refresh() == "current->owner->id changed from <unreadable> to 0"
+  expect session.watches() == "0x1000+8 0x1028+8 0x1100+2"
+}
+
+test "a value is lost if the part that was written can't be read back" {
+  var session = Session(4)
+  id = session.watch("current->owner->id")
+  expect session.machine.write(heap + 1, [1])
+  session.machine.set_mapped(heap + 1, 1, false)
+  expect session.watcher.after_write(edit session.machine, heap + 1, 1).map(report => "{report}")
+    == ["current->owner->id changed from 0 to <unreadable>"]
+
+  expect session.watcher.value(id) == :missing(:unreadable)
+}
+
+test "a record is unreadable while any of its padding is, which only refresh notices" {
+  var session = Session(6)
+  _ = session.watch("*current->owner")
+  session.machine.set_mapped(heap + 6, 1, false)
+  expect session.refresh().ends_with("00 to <unreadable>")
+  expect session.write(heap + 6, [1]) == "no trap"
+  expect session.refresh().contains("from <unreadable> to bytes")
+}
+
+test "refresh follows links that were redirected without a trap" {
+  var session = Session(4)
+  _ = session.watch("jobs[running].owner->status")
+  _ = session.machine.write(running, [1])
+  _ = session.machine.write(jobs + 32, pointer(heap + 16))
+  _ = session.machine.write(heap + 18, [5])
+  expect session.refresh() == "jobs[running].owner->status changed from 0 to 5"
+  expect session.watches() == "0x1008+1 0x1040+8 0x1112+1"
+}
+
+test "refresh looks at both ends of memory" {
+  address = each(0, u64(1) << 32, u64.max_value())
+  var machine = Simulator(Limits { slots: 1, max_size: 1 }, address, 1), symbols = Symbols()
+  symbols.add_variable("byte", address, :unsigned(1))
+  var watcher = Watcher(machine.limits)
+  _ = watcher.watch(edit machine, symbols, "byte")
+  _ = machine.write(address, [1])
+  expect watcher.refresh(edit machine).map(report => "{report}") == ["byte changed from 0 to 1"]
+}
+
+test "a link or a target that runs past the last address isn't loaded" {
+  var session = Session(4)
+  _ = session.watch("current->owner->id")
+  lost = "current->owner->id changed from 0 to <unreadable>"
+  expect session.write(each(current, jobs + 8), pointer(u64.max_value())) == lost
+  expect session.write(current, pointer(u64.max_value() - 9)) == ""
+  expect session.watches() == "0x1000+8"
+}
+
+test "a refused path doesn't use up an id" {
+  var session = Session(3)
+  session.symbols.add_variable("all", 0, :array(:record("Job"), 100))
+  expect session.watch("current->owner->status") == 1
+  expect session.watch(each("jobs[2].share", "all", "nothing")) fails _
+  expect session.watch("current") == 2
 }
