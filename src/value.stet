@@ -26,8 +26,20 @@ Value is Shown {
   }
 }
 
-// There have to be as many bytes as the type has.
+// Whether a value of this type can have this many bytes.
+pub fn can_have_size(type: Type, size: Size) -> Bool {
+  if type.integer_bits() is some(bits) { return size == bits.size() }
+  match type {
+    :float32 => size == 4
+    :float64 => size == 8
+    :pointer(_) => size <= 8
+    else => true
+  }
+}
+
 pub fn decode(type: Type, bytes: [u8], order: ByteOrder) -> Value {
+  require can_have_size(type, bytes.size)
+
   if type.integer_bits() is some(bits) {
     number = bits.decode(bytes, order)
     return if bits.is_signed { :signed(Int(number)) } else { :unsigned(u64(number)) }

@@ -1,10 +1,12 @@
 // Runs a watcher beside a plain model, which works out every path afresh after every write. The
-// watcher only hears of the writes that trap.
+// watcher only hears of the writes that trap. Now and then memory is mapped, unmapped or changed
+// without a trap, and then the watcher is refreshed.
 
 import random
 import watchpath { Architecture, Bits, Change, Field, Limits, Missing, NoRoom, PathId, Report }
 import watchpath { Simulator, Suspension, Symbols, Value, Watcher }
 import ../src/plain_cover { plain_best }
+import ../src/strict_machine { StrictMachine }
 
 const memory_size = 128
 const node_size = 14
@@ -36,7 +38,13 @@ fn symbols_for(architecture: Architecture, base: u64) -> Symbols {
 }
 
 // One evaluation of a path, which notes each byte that it depends on.
-type Walk { architecture: Architecture, base: i128, memory: List<u8>, needs: List<i128> = [] }
+type Walk {
+  architecture: Architecture,
+  base: i128,
+  memory: List<u8>,
+  is_mapped: List<Bool>,
+  needs: List<i128> = [],
+}
 
 // Reads an object, and depends on those of its bytes that aren't padding.
 fn Walk.load(edit self, address: i128, mask: [u8]) -> List<u8> fails Missing {
@@ -48,7 +56,9 @@ fn Walk.load(edit self, address: i128, mask: [u8]) -> List<u8> fails Missing {
   }
 
   if address < @base or address + mask.size > @base + memory_size { fail :unreadable }
-  List.filled_by(mask.size, at => @memory[Int(address - @base) + at] & mask[at])
+  offset = Int(address - @base)
+  if @is_mapped[offset..offset + mask.size].has(false) { fail :unreadable }
+  List.filled_by(mask.size, at => @memory[offset + at] & mask[at])
 }
 
 fn Walk.number(edit self, address: i128, size: Size) -> i128 fails Missing {
@@ -104,7 +114,8 @@ type Modeled { id: PathId, wanted: Wanted, value: Value, needs: List<i128>, is_a
 type World {
   start: Walk,
   paths: List<Modeled>,
-  machine: Simulator,
+  last_id: PathId,
+  machine: StrictMachine,
   symbols: Symbols,
   watcher: Watcher,
 }
@@ -120,7 +131,7 @@ fn World.needs(self) -> List<i128> {
 }
 
 fn World.shortage(self, path: Modeled) -> NoRoom? {
-  limits = @machine.limits
+  limits = @machine.simulator.limits
   var blocks = (@needs() + path.needs).sorted().map(address => address / limits.max_size)
   blocks.dedup()
   if blocks.size > limits.slots {
@@ -139,7 +150,7 @@ fn change_between(before: Modeled, after: Modeled) -> Change? {
 }
 
 fn World.watch(edit self, wanted: Wanted) {
-  limits = @machine.limits
+  limits = @machine.simulator.limits
   shortage = @shortage(@evaluate(0, wanted))
   id = @watcher.watch(edit @machine, @symbols, wanted.source) catch NoRoom(_) {
     is_too_large = wanted == :node
@@ -149,7 +160,8 @@ fn World.watch(edit self, wanted: Wanted) {
     return
   }
 
-  expect shortage is none
+  @last_id += 1
+  expect shortage is none and id == @last_id
   @paths.push(@evaluate(id, wanted))
 }
 
@@ -165,8 +177,8 @@ fn World.resume(edit self, at: Int) {
   @paths[at] = after
 }
 
-fn World.write(edit self, offset: Int, bytes: [u8]) {
-  @start.memory[offset..offset + bytes.size].copy_from(bytes)
+// Works out every active path again, and returns what the user should be told.
+fn World.catch_up(edit self) -> List<Report> {
   var expected = List<Report>(), moved = List<Int>()
   for at in 0..@paths.size {
     before = copy @paths[at]
@@ -186,14 +198,44 @@ fn World.write(edit self, offset: Int, bytes: [u8]) {
     }
   }
 
+  expected
+}
+
+fn World.refresh(edit self) { expect @watcher.refresh(edit @machine) == @catch_up() }
+
+fn World.set_mapped(edit self, offset: Int, size: Size, is_mapped: Bool) {
+  for at in offset..offset + size { @start.is_mapped[at] = is_mapped }
+  @machine.set_mapped(u64(@start.base + offset), size, is_mapped)
+}
+
+// Returns whether the write trapped.
+fn World.store(edit self, offset: Int, bytes: [u8]) -> Bool {
+  @set_mapped(offset, bytes.size, true)
+  @start.memory[offset..offset + bytes.size].copy_from(bytes)
+  @machine.write(u64(@start.base + offset), bytes)
+}
+
+fn World.write(edit self, offset: Int, bytes: [u8]) {
   address = u64(@start.base + offset)
-  has_trapped = @machine.write(address, bytes)
-  expect expected
+  maps_in = @start.is_mapped[offset..offset + bytes.size].has(false)
+  has_trapped = @store(offset, bytes)
+
+  // Padding isn't watched, so it takes a refresh to find that a record has become readable by a
+  // write to nothing else.
+  if maps_in and @paths.any(path => may_be_padding(path, address, bytes.size)) { return @refresh() }
+
+  expect @catch_up()
     == if has_trapped { @watcher.after_write(edit @machine, address, bytes.size) } else { [] }
 }
 
+fn may_be_padding(path: Modeled, address: i128, size: Size) -> Bool {
+  path.is_active
+    and path.wanted == :node
+    and not path.needs.any(need => address <= need < address + size)
+}
+
 // Mostly writes pointers and small indexes where the paths will find them, and sometimes junk.
-fn World.write_something(edit self, edit rng: random.Rng) {
+fn World.choose_write(self, edit rng: random.Rng) -> (Int, List<u8>) {
   size = @start.architecture.pointer_size
   nodes = [48, 64, 80, 48 + node_size, rng.below(memory_size - node_size), memory_size - 8]
   node = nodes[rng.below(5)]
@@ -207,15 +249,25 @@ fn World.write_something(edit self, edit rng: random.Rng) {
 
       var bytes = copy address.le_bytes()[..size]
       if @start.architecture.byte_order == :big { bytes.reverse() }
-      @write([0, 16 + size * rng.below(3), node + 4][rng.below(3)], bytes)
+      ([0, 16 + size * rng.below(3), node + 4][rng.below(3)], bytes)
     }
-    4 => @write(9, [u8.wrap(rng.below(5) - 1)])
-    5 | 6 => @write(node + rng.below(node_size) / 2, [u8(rng.below(256))])
+    4 => (9, [u8.wrap(rng.below(5) - 1)])
+    5 | 6 => (node + rng.below(node_size) / 2, [u8(rng.below(256))])
     else => {
       offset = rng.below(memory_size)
       length = min(rng.below(24), memory_size - offset)
-      @write(offset, List.filled_by(length, _ => u8(rng.below(256))))
+      (offset, List.filled_by(length, _ => u8(rng.below(256))))
     }
+  }
+}
+
+// Maps or unmaps a few bytes, often ones that a path depends on.
+fn World.remap_something(edit self, edit rng: random.Rng) {
+  needed = @needs().map(address => address - @start.base).filter(at => 0 <= at < memory_size)
+  offset = if rng.below(2) == 0 { rng.choice(needed) else 0 } else { rng.below(memory_size) }
+  match rng.below(3) {
+    0 => @set_mapped(0, memory_size, true)
+    else => @set_mapped(Int(offset), min(1 + rng.below(4), memory_size - Int(offset)), false)
   }
 }
 
@@ -225,8 +277,9 @@ fn World.expect_agreement(self) {
     expect @watcher.value(path.id) == if path.is_active { some(path.value) } else { none }
   }
 
-  watches = @machine.watches
-  limits = @machine.limits
+  watches = @machine.simulator.watches
+  limits = @machine.simulator.limits
+  expect @watcher.watches == watches
   needs = @needs()
   sizes = [1, 2, 4, 8, 16, 32].filter(size => limits.min_size <= size <= limits.max_size)
   expect needs.all(address => watches.any(watch => 0 <= address - watch.address < watch.size))
@@ -245,15 +298,21 @@ test "a watcher agrees with working out every path after every write" (seed: u64
   min_size = u64(1) << rng.below(3)
   limits = Limits { slots: 2 + rng.below(5), min_size, max_size: min_size << (1 + rng.below(3)) }
   var world = World {
-    start: Walk { architecture, base, memory: List.filled(memory_size, u8(0)) },
+    start: Walk {
+      architecture,
+      base,
+      memory: List.filled(memory_size, u8(0)),
+      is_mapped: List.filled(memory_size, true),
+    },
     paths: [],
-    machine: Simulator(limits, base, memory_size),
+    last_id: 0,
+    machine: StrictMachine { simulator: Simulator(limits, base, memory_size), architecture },
     symbols: symbols_for(architecture, base),
     watcher: Watcher(limits),
   }
 
-  for _ in 0..200 {
-    step = rng.below(16)
+  for _ in 0..225 {
+    step = rng.below(18)
     if world.paths.is_empty() or (step < 2 and world.paths.size < 5) {
       world.watch(Wanted.all[rng.below(Wanted.all.size)])
     } else if step == 2 {
@@ -261,8 +320,19 @@ test "a watcher agrees with working out every path after every write" (seed: u64
       expect world.watcher.unwatch(edit world.machine, path.id)
     } else if step < 6 {
       world.resume(rng.below(world.paths.size))
+    } else if step == 6 {
+      world.remap_something(edit rng)
+      world.refresh()
+    } else if step == 7 {
+      for _ in 0..rng.below(4) {
+        (offset, bytes) = world.choose_write(edit rng)
+        _ = world.store(offset, bytes)
+      }
+
+      world.refresh()
     } else {
-      world.write_something(edit rng)
+      (offset, bytes) = world.choose_write(edit rng)
+      world.write(offset, bytes)
     }
 
     world.expect_agreement()
