@@ -6,7 +6,9 @@
 // nothing can open the way to others that save a lot. So each block gets a table of its least cost
 // for each number of splits, which is worked out from the tables of its halves.
 
-import ./spans { Span, is_merged }
+part proofs/regions
+
+import ./spans { Span, covers, is_merged }
 
 pub type WatchSize = u64 where it.is_power_of_two()
 
@@ -22,17 +24,58 @@ Watch is Shown {
   fn text(self) -> Text { "0x{@address.hex(1)}+{@size}" }
 }
 
+// Whether a write to this address traps.
+pub spec fn is_watched(watches: [Watch], address: u64) -> Bool {
+  any watch in watches { watch.address <= address < watch.address + watch.size }
+}
+
+// Whether a machine with these limits can take these watches. Their type says that they're aligned.
+pub spec fn is_allowed(watches: [Watch], limits: Limits) -> Bool {
+  watches.size <= limits.slots
+    and every watch in watches { limits.min_size <= watch.size <= limits.max_size }
+}
+
+pub spec fn is_cover(watches: [Watch], spans: [Span]) -> Bool {
+  every address: u64 {
+    if covers(spans, address) { is_watched(watches, address) }
+  }
+}
+
 // The fewest watches that can cover some merged spans, which is how many of the largest blocks they
 // touch.
 pub fn fewest_watches(spans: [Span], max_size: WatchSize) -> i128 {
+  proved require is_merged(spans)
+  claim never panics
+  claim result == touched_in(spans, max_size, Span { first: 0, last: u64.max_value() })
+
   shift = max_size.trailing_zeros()
   var count: i128 = 0
   for at, span in spans {
+    invariant count == touched_between(spans, max_size, 0, regions_to(spans, max_size, at))
+
+    proof counts_one_span(spans, max_size, at)
     count += (span.last >> shift) - (span.first >> shift)
     if at == 0 or spans[at - 1].last >> shift != span.first >> shift { count += 1 }
   }
 
+  proof counts_every_span(spans, max_size)
   count
+}
+
+// No choice of watches covers some spans with fewer than `fewest_watches` says.
+pub proof fn none_takes_fewer(spans: [Span], limits: Limits, watches: [Watch]) {
+  require is_merged(spans), is_allowed(watches, limits), is_cover(watches, spans)
+  claim fewest_watches(spans, limits.max_size) <= watches.size
+
+  size = limits.max_size
+  touched =
+    range_list(0, region(u64.max_value(), size) + 1).filter(at => is_touched(spans, size, at))
+  watched = watches.map(watch => region(watch.address, size))
+  prove every at in touched { watched.has(at) } by {
+    touched_is_watched(spans, limits, watches, at)
+  }
+
+  pigeonhole(touched, at => at, watched)
 }
 
 // Whether a span's size is a power of two, and its address a multiple of that.

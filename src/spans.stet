@@ -17,7 +17,13 @@ pub fn Span.overlaps(self, other: Span) -> Bool {
   @first <= other.last and other.first <= @last
 }
 
-spec fn covers(spans: [Span], address: u64) -> Bool {
+pub spec fn Span.has(self, address: Int) -> Bool { @first <= address <= @last }
+
+pub spec fn Span.holds(self, inner: Span) -> Bool { @first <= inner.first and inner.last <= @last }
+
+pub spec fn Span.size(self) -> Int { @last - @first + 1 }
+
+pub spec fn covers(spans: [Span], address: u64) -> Bool {
   any span in spans { span.first <= address <= span.last }
 }
 
