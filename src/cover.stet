@@ -6,7 +6,7 @@
 // nothing can open the way to others that save a lot. So each block gets a table of its least cost
 // for each number of splits, which is worked out from the tables of its halves.
 
-part proofs/regions
+part proofs/regions, proofs/tree
 
 import ./spans { Span, covers, is_merged }
 
@@ -111,7 +111,13 @@ type Node {
 }
 
 // Keeps its lists from one plan to the next, so that moving the watches doesn't allocate.
-pub type Planner { pub readonly limits: Limits, nodes: List<Node>, costs: List<i128> }
+pub type Planner {
+  pub readonly limits: Limits,
+  nodes: List<Node>,
+  costs: List<i128>,
+  // What the nodes are to cover.
+  spans: ProofOnly<List<Span>> = proof_only([]),
+}
 
 pub fn Planner.new(limits: Limits) -> Planner { Planner { limits, nodes: [], costs: [] } }
 
@@ -120,12 +126,9 @@ pub fn Planner.new(limits: Limits) -> Planner { Planner { limits, nodes: [], cos
 // to fit, which `fewest_watches` tells.
 pub fn Planner.plan(edit self, spans: [Span], edit watches: List<Watch>) {
   proved require is_merged(spans)
-  tested claim watches.size <= @limits.slots
-  tested claim watches.all(watch => @limits.min_size <= watch.size <= @limits.max_size)
-  tested claim every i in 1..watches.size { watches[i - 1].last() < watches[i].address }
-  tested claim every span in spans {
-    watches.sum(watch => bytes_in_both(span, watch)) == span.last - span.first + 1
-  }
+  claim @limits == old @limits
+  claim is_allowed(watches, @limits) and is_cover(watches, spans)
+  claim is_in_order(watches)
 
   watches.clear()
   if spans.is_empty() { return }
@@ -133,6 +136,7 @@ pub fn Planner.plan(edit self, spans: [Span], edit watches: List<Watch>) {
   spare = Size(@limits.slots - fewest_watches(spans, @limits.max_size))
   @nodes.clear()
   @costs.clear()
+  @spans = proof_only(spans)
   root = @add_node(spans, Span { first: 0, last: u64.max_value() }, spare)
 
   var used = @nodes[root].most_spare
@@ -140,22 +144,40 @@ pub fn Planner.plan(edit self, spans: [Span], edit watches: List<Watch>) {
   @add_watches(root, used, edit watches)
 }
 
-spec fn bytes_in_both(span: Span, watch: Watch) -> Int {
-  max(min(span.last, watch.last()) - max(span.first, watch.address) + 1, 0)
+// Whether each watch ends before the next begins.
+spec fn is_in_order(watches: [Watch]) -> Bool {
+  every i in 1..watches.size {
+    watches[i - 1].address + watches[i - 1].size <= watches[i].address
+  }
 }
 
 fn Planner.cost(self, node: Size, spare: Int) -> i128 { @costs[@nodes[node].table + spare] }
 
 // Builds the tree for what lies inside `window` of these spans, which all overlap it. Returns its
 // root.
-// allow(may-not-terminate): each level at least halves the window, so there are at most 65.
+// allow(deep-input): each level at least halves the window, so there are at most 65.
 fn Planner.add_node(edit self, spans: [Span], window: Span, spare: Size) -> Size {
+  proved require @is_sound() and is_block(window) and window.size() >= @limits.min_size
+  proved require is_merged(spans) and is_part(spans, @spans, window)
+  claim @is_sound() and @extends(old self)
+  claim result < @nodes.size and @nodes[result].stands_for(window, @spans)
+  claim @nodes[result].most_spare <= spare
+  claim terminates
+  decreases window.last - window.first
+
   needed = Span {
     first: max(spans[0].first, window.first),
     last: min(spans[spans.size - 1].last, window.last),
   }
 
   block = block_around(needed, @limits.min_size)
+  proof smallest_block(needed, @limits.min_size, window)
+  prove covers(spans, needed.first)
+  proof covered_is_touched(@spans, @limits.max_size, block, needed.first)
+  prove every address: u64 {
+    if window.has(address) and covers(spans, address) { needed.has(address) }
+  }
+
   low_bits = block.last - block.first
   is_too_large = low_bits >= @limits.max_size
   is_exact = spans.size == 1 and needed == block
@@ -169,10 +191,13 @@ fn Planner.add_node(edit self, spans: [Span], window: Span, spare: Size) -> Size
   middle = block.first + low_bits / 2
   low_end = spans.partition_point(span => span.first <= middle)
   high_start = if spans[low_end - 1].last > middle { low_end - 1 } else { low_end }
+  proof splits_in_two(block, @limits, middle)
   split_price = Int(not is_too_large)
   left = spare - split_price
   low = @add_node(spans[..low_end], Span { first: block.first, last: middle }, left)
   high = @add_node(spans[high_start..], Span { first: middle + 1, last: block.last }, left)
+
+  proof parts_touch_no_more(@spans, @limits.max_size, block, @nodes[low].block, @nodes[high].block)
 
   table = @costs.size
   most_shared = min(left, @nodes[low].most_spare + @nodes[high].most_spare)
@@ -188,6 +213,12 @@ type Share { for_low: Int, cost: i128 }
 
 // The best way to share some spare watches between the halves of a block.
 fn Planner.best_share(self, low: Size, high: Size, spare: Int) -> Share {
+  proved require @has_table(low) and @has_table(high)
+  proved require 0 <= spare <= @nodes[low].most_spare + @nodes[high].most_spare
+  claim 0 <= result.for_low <= @nodes[low].most_spare
+  claim 0 <= spare - result.for_low <= @nodes[high].most_spare
+  claim 0 <= result.cost <= @nodes[low].block.size() + @nodes[high].block.size()
+
   var best = Share { for_low: 0, cost: i128.max_value() }
   for for_low in max(0, spare - @nodes[high].most_spare)..=min(spare, @nodes[low].most_spare) {
     cost = @cost(low, for_low) + @cost(high, spare - for_low)
@@ -197,8 +228,22 @@ fn Planner.best_share(self, low: Size, high: Size, spare: Int) -> Share {
   best
 }
 
-// allow(may-not-terminate): it goes down the tree that add_node built.
+// allow(deep-input): it goes down the tree that add_node built.
 fn Planner.add_watches(self, at: Size, spare: Int, edit watches: List<Watch>) {
+  proved require @is_sound() and at < @nodes.size and 0 <= spare <= @nodes[at].most_spare
+  spec block = @nodes[at].block
+  proved require is_laid_out(watches, @limits, block.first)
+  claim is_laid_out(watches, @limits, block.last + 1)
+  claim watches.size <= old watches.size + touched_in(@spans, @limits.max_size, block) + spare
+  claim every address: u64 {
+    if is_watched(old watches, address) or (block.has(address) and covers(@spans, address)) {
+      is_watched(watches, address)
+    }
+  }
+
+  claim terminates
+  decreases at
+
   node = @nodes[at]
   if node.halves is some((low, high)) and (node.is_too_large or spare > 0) {
     shared = spare - Int(not node.is_too_large)
