@@ -4,7 +4,7 @@
 //     primary = name | "(" path ")"
 
 import scan { ParseError, Scanner }
-import ./route { Index, Route }
+import ./route { Index, Offset, Route }
 import ./symbols { Symbols }
 import ./types { Type }
 
@@ -121,7 +121,7 @@ fn Path.add_index(edit self, symbols: Symbols, edit input: Scanner, bracket: Siz
   @add_offset(i128(index) * stride)
 }
 
-fn Path.add_offset(edit self, bytes: i128) {
+fn Path.add_offset(edit self, bytes: Offset) {
   if bytes != 0 { @route.steps.push(:offset(bytes)) }
 }
 

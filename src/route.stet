@@ -2,12 +2,16 @@
 
 must only panic explicitly
 
-import ./machine { Machine }
+import ./machine { Machine, is_modeled, load_within, memory_of }
 import ./spans { Span }
+import ./trail { trail_from, trail_of }
 import ./types { Architecture, Bits, load_word }
 
+// The farthest that a constant index can lead is a 64-bit number of the largest items.
+pub type Offset = i128 where -(1 << 120) <= it <= 1 << 120
+
 // Each step leads from one address to the next.
-pub type Step = offset(i128) | follow_pointer | index(Index)
+pub type Step = offset(Offset) | follow_pointer | index(Index)
 
 // An index that's read from memory, as in `jobs[running]`. Only an array has a `count`.
 pub data Index { route: Route, bits: Bits, stride: Size, count: Size? }
@@ -25,8 +29,22 @@ pub fn Route.follow(
   architecture: Architecture,
   edit links: List<Span>,
 ) -> u64 fails Missing {
+  spec memory = memory_of(machine)
+  spec trail = trail_of(self, architecture, memory)
+
+  claim never panics except ["deep recursion"]
+  claim if is_modeled(machine) { links == old links + trail.links }
+  claim if is_modeled(machine) and succeeds { trail.end == :reached(result) }
+  claim if is_modeled(machine) and fails reason { trail.end == :lost(reason) }
+
   var address = @start, buffer = [u8(0); 9]
-  for step in @steps {
+  for at, step in @steps {
+    spec rest = trail_from(@steps, at, address, architecture, memory)
+
+    invariant if is_modeled(machine) {
+      links + rest.links == old links + trail.links and rest.end == trail.end
+    }
+
     match step {
       :offset(bytes) => address = u64.of(address + bytes) else fail Missing.unreadable
       :follow_pointer => {
@@ -59,13 +77,14 @@ fn load_link(
   require bytes.size > 0
 
   links.push(place(architecture, address, bytes.size))
-  if not machine.load(address, edit bytes) { fail :unreadable }
+  if not load_within(machine, architecture, address, edit bytes) { fail :unreadable }
 }
 
 // The span of an object, which has to lie within the machine's addresses.
 pub fn place(architecture: Architecture, address: u64, size: Size) -> Span fails Missing {
   require size > 0
   claim fails == (address + size - 1 > architecture.last_address())
+  claim if fails reason { reason == :unreadable }
   claim if succeeds {
     result.first == address and result.last == address + size - 1
   }

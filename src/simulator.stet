@@ -1,7 +1,8 @@
 // A small machine to try a watcher on: one stretch of memory, and some watch registers.
 
 import ./cover { Limits, Watch }
-import ./machine { Machine }
+import ./machine { Machine, Model }
+import ./memory { Memory }
 import ./spans { Span }
 
 pub type Simulator {
@@ -38,7 +39,21 @@ fn Simulator.offset_of(self, address: u64, size: Size) -> Size? {
   if 0 <= at <= @memory.size - size { Size(at) } else { none }
 }
 
+spec fn contents(base: u64, bytes: [u8]) -> Memory {
+  opaque
+  Memory { cells: range_list(0, base + bytes.size).map(address => bytes.get(address - base)) }
+}
+
+proof fn contents_at(base: u64, bytes: [u8], address: Int) {
+  about contents(base, bytes).at(address)
+  claim contents(base, bytes).at(address) == bytes.get(address - base)
+}
+
 pub Simulator is Machine {
+  spec fn as_model(self) -> Model? {
+    Model { memory: contents(@base, @memory), watches: @watches }
+  }
+
   fn load(self, address: u64, edit bytes: [u8]) -> Bool {
     at = @offset_of(address, bytes.size) else return false
     bytes.copy_from(@memory[at..at + bytes.size])

@@ -2,12 +2,18 @@
 
 must only panic explicitly
 
+part proofs/bits
+
 pub type ByteOrder = little | big
 pub type IntegerSize = Int where 1 <= it <= 8
 
 pub data Architecture { pointer_size: IntegerSize = 8, byte_order: ByteOrder = :little }
 
-pub fn Architecture.last_address(self) -> u64 { u64.max_value() >> (64 - 8 * @pointer_size) }
+pub fn Architecture.last_address(self) -> u64 {
+  claim result == (1 << (8 * @pointer_size)) - 1
+
+  u64.max_value() >> (64 - 8 * @pointer_size)
+}
 
 // An integer's size is in bytes. A record is named and not spelled out, so that it can point to its
 // own kind. A pointer may name a record that's never described, as `void *` would.
@@ -52,12 +58,41 @@ pub fn Bits.mask(self, order: ByteOrder) -> List<u8> {
   })
 }
 
+// The integer that's stored in these bytes, said plainly.
+pub spec fn Bits.number_in(self, bytes: [u8], order: ByteOrder) -> Int {
+  opaque
+  unsigned = bits_of(number_in(bytes, order), @bits_below(order), @width)
+  if @is_signed and unsigned >= 1 << (@width - 1) { unsigned - (1 << @width) } else { unsigned }
+}
+
+spec fn Bits.bits_below(self, order: ByteOrder) -> Int {
+  if order == :little { @skip } else { 8 * @size() - @skip - @width }
+}
+
+spec fn bits_of(number: Int, from: BitOffset, width: BitWidth) -> Int {
+  (number >> from) % (1 << width)
+}
+
 pub fn Bits.decode(self, bytes: [u8], order: ByteOrder) -> i128 {
   require bytes.size == @size()
+  claim never panics
+  claim result == @number_in(bytes, order)
+  claim if @is_signed {
+    Int.min_value() <= result <= Int.max_value()
+  } else {
+    0 <= result <= u64.max_value()
+  }
 
   // A field that straddles nine bytes has one more than a word holds.
   var word = load_word(bytes.first_items(8), order)
   extra = if bytes.size == 9 { u64(bytes[8]) } else { 0 }
+
+  proof joins_ninth_byte(bytes, order)
+  proof if order == :little {
+    little_field(self, word, extra)
+  } else {
+    big_field(self, word, extra)
+  }
 
   // The field is moved to the top of the word, which drops the neighbors above it.
   match order {
@@ -71,12 +106,18 @@ pub fn Bits.decode(self, bytes: [u8], order: ByteOrder) -> i128 {
     }
   }
 
+  proof sign_extends(word, @width)
   if @is_signed { Int.wrap(word) >> (64 - @width) } else { word >> (64 - @width) }
+}
+
+pub spec fn number_in(bytes: [u8], order: ByteOrder) -> Int {
+  if order == :little { little_endian(bytes) } else { big_endian(bytes) }
 }
 
 // The unsigned number in up to eight bytes.
 pub fn load_word(bytes: [u8], order: ByteOrder) -> u64 {
   require bytes.size <= 8
+  claim result == number_in(bytes, order)
 
   if bytes.size == 8 {
     return if order == :little { bytes.load_le64(0) } else { bytes.load_be64(0) }

@@ -1,6 +1,6 @@
 import codec
 import ./route { Missing }
-import ./types { ByteOrder, Type, load_word }
+import ./types { Bits, ByteOrder, Type, load_word, number_in }
 
 // A record or an array is given as its bytes, as they lie in memory but with zeros for padding.
 pub type Value =
@@ -37,8 +37,33 @@ pub fn can_have_size(type: Type, size: Size) -> Bool {
   }
 }
 
+// Whether this is the value that some bytes hold.
+pub spec fn Value.is_stored_in(self, bytes: [u8], type: Type, order: ByteOrder) -> Bool {
+  opaque
+  number = number_in(bytes, order)
+  match type {
+    :unsigned(size) => @is_integer_in(bytes, Bits { width: 8 * size }, order)
+    :signed(size) => @is_integer_in(bytes, Bits { width: 8 * size, is_signed: true }, order)
+    :bit_field(bits) => @is_integer_in(bytes, bits, order)
+    :float32 => 0 <= number < 1 << 32 and identical(self, :float(F64(F32.from_bits(u32(number)))))
+    :float64 => 0 <= number < 1 << 64 and identical(self, :float(F64.from_bits(u64(number))))
+    :pointer(_) => self is :pointer(address) and address == number
+    :array(_, _) | :flexible_array(_) | :record(_) => self is :bytes(held) and held == bytes
+  }
+}
+
+spec fn Value.is_integer_in(self, bytes: [u8], bits: Bits, order: ByteOrder) -> Bool {
+  match self {
+    :signed(number) => bits.is_signed and number == bits.number_in(bytes, order)
+    :unsigned(number) => not bits.is_signed and number == bits.number_in(bytes, order)
+    else => false
+  }
+}
+
 pub fn decode(type: Type, bytes: [u8], order: ByteOrder) -> Value {
   require can_have_size(type, bytes.size)
+  claim never panics
+  claim result.is_stored_in(bytes, type, order)
 
   if type.integer_bits() is some(bits) {
     number = bits.decode(bytes, order)
