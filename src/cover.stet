@@ -126,6 +126,8 @@ pub fn Planner.new(limits: Limits) -> Planner { Planner { limits, nodes: [], cos
 // to fit, which `fewest_watches` tells.
 pub fn Planner.plan(edit self, spans: [Span], edit watches: List<Watch>) {
   proved require is_merged(spans)
+  proved require fewest_watches(spans, @limits.max_size) <= @limits.slots
+  claim never panics except ["deep recursion"]
   claim @limits == old @limits
   claim is_allowed(watches, @limits) and is_cover(watches, spans)
   claim is_in_order(watches)

@@ -1,9 +1,13 @@
 // Shares a machine's few watches among the paths that a user has asked for.
 
-import ./cover { Limits, Planner, Watch, fewest_watches }
-import ./machine { Machine }
+part watcher_terms
+
+import ./cover { Limits, Planner, Watch, fewest_watches, is_allowed, is_cover, is_watched }
+import ./cover { none_takes_fewer }
+import ./machine { Machine, is_modeled, memory_of, watches_of }
 import ./path { BadPath, parse }
-import ./spans { Span, any_overlaps, is_merged, merge }
+import ./sight { Sight, Subject }
+import ./spans { Span, any_overlaps, covers, is_merged, merge }
 import ./symbols { Symbols }
 import ./tracker { Tracker }
 import ./value { Value }
@@ -65,7 +69,13 @@ pub type Watcher {
   planner: Planner,
   new_watches: List<Watch>,
 }
-  claim is_merged(@needs)
+  claim is_merged(@needs) and are_needs_of(@needs, @entries)
+  // Each byte that an active path depends on is watched, by watches that the machine can take.
+  claim is_cover(@watches, @needs) and is_allowed(@watches, @planner.limits)
+  claim every entry in @entries { entry.state != :moved }
+  claim is_in_order(@entries)
+    and @last_id >= 0
+    and every entry in @entries { 1 <= entry.id <= @last_id }
 
 pub fn Watcher.new(limits: Limits) -> Watcher {
   Watcher {
@@ -99,7 +109,7 @@ pub fn Watcher.watch(edit self, edit machine: any Machine, symbols: Symbols, tex
   @last_address = min(@last_address, symbols.architecture.last_address())
   @last_id += 1
   @entries.push(Entry { id: @last_id, text, tracker, state: :active })
-  @place_watches(edit machine)
+  place_watches(edit machine, edit @planner, @needs, edit @watches, edit @new_watches)
   @last_id
 }
 
@@ -107,8 +117,9 @@ pub fn Watcher.watch(edit self, edit machine: any Machine, symbols: Symbols, tex
 pub fn Watcher.unwatch(edit self, edit machine: any Machine, id: PathId) -> Bool {
   at = @position(id) else return false
   @entries.remove(at)
-  @gather_needs()
-  @place_watches(edit machine)
+  gather(@entries, edit @needs, state => state == :active)
+  proof none_takes_fewer(@needs, @planner.limits, @watches)
+  place_watches(edit machine, edit @planner, @needs, edit @watches, edit @new_watches)
   true
 }
 
@@ -125,7 +136,7 @@ pub fn Watcher.resume(edit self, edit machine: any Machine, id: PathId) -> Chang
   @needs = needs_with(@needs, tracker, @planner.limits)
   @entries[at].tracker = tracker
   @entries[at].state = :active
-  @place_watches(edit machine)
+  place_watches(edit machine, edit @planner, @needs, edit @watches, edit @new_watches)
 
   (before, after) = try update.change
   Change { id, path: @entries[at].text, before, after }
@@ -171,8 +182,28 @@ pub fn Watcher.refresh(edit self, edit machine: any Machine) -> List<Report> {
 }
 
 fn Watcher.catch_up(edit self, edit machine: any Machine, written: Span) -> List<Report> {
-  var reports = List<Report>(), has_any_moved = false
-  for edit entry in @entries {
+  var reports = List<Report>()
+  if update_entries(edit @entries, machine, written, edit reports) {
+    make_room(edit @entries, edit @needs, @planner.limits, proof_only(@watches), edit reports)
+    place_watches(edit machine, edit @planner, @needs, edit @watches, edit @new_watches)
+  }
+
+  reports
+}
+
+// Reports each active path that a write has changed. Returns whether it marked any as moved.
+fn update_entries(
+  edit entries: List<Entry>,
+  machine: any Machine,
+  written: Span,
+  edit reports: List<Report>,
+) -> Bool {
+  claim entries.size == old entries.size
+  claim every at, entry in entries { entry.is_update_of((old entries)[at]) }
+  claim result or every at, entry in entries { entry.state == (old entries)[at].state }
+
+  var has_any_moved = false
+  for edit entry in entries {
     if entry.state != :active { continue }
     update = entry.tracker.after_write(machine, written) else continue
     if update.has_moved { (entry.state, has_any_moved) = (:moved, true) }
@@ -181,20 +212,29 @@ fn Watcher.catch_up(edit self, edit machine: any Machine, written: Span) -> List
     }
   }
 
-  if has_any_moved {
-    @make_room(edit reports)
-    @place_watches(edit machine)
-  }
-
-  reports
+  has_any_moved
 }
 
 // Makes each path that has moved active again, or else suspends it.
-fn Watcher.make_room(edit self, edit reports: List<Report>) {
-  limits = @planner.limits
-  gather(@entries, edit @needs, state => state != :suspended)
-  if fewest_watches(@needs, limits.max_size) <= limits.slots {
-    for edit entry in @entries {
+fn make_room(
+  edit entries: List<Entry>,
+  edit needs: List<Span>,
+  limits: Limits,
+  _watches: ProofOnly<List<Watch>>,
+  edit reports: List<Report>,
+) {
+  proved require is_allowed(_watches, limits) and every address: u64 {
+    if is_needed(entries, address) { is_watched(_watches, address) }
+  }
+
+  claim is_merged(needs) and are_needs_of(needs, entries)
+  claim fewest_watches(needs, limits.max_size) <= limits.slots
+  claim entries.size == old entries.size
+  claim every at, entry in entries { entry.is_settled_from((old entries)[at]) }
+
+  gather(entries, edit needs, state => state != :suspended)
+  if fewest_watches(needs, limits.max_size) <= limits.slots {
+    for edit entry in entries {
       if entry.state == :moved { entry.state = :active }
     }
 
@@ -202,10 +242,14 @@ fn Watcher.make_room(edit self, edit reports: List<Report>) {
   }
 
   // The paths that stayed where they were fitted before, so they still do.
-  @gather_needs()
-  for edit entry in @entries {
+  gather(entries, edit needs, state => state == :active)
+  proof none_takes_fewer(needs, limits, _watches)
+  for at, edit entry in entries {
+    invariant is_merged(needs) and are_needs_of(needs, entries)
+    invariant fewest_watches(needs, limits.max_size) <= limits.slots
+
     if entry.state != :moved { continue }
-    @needs = needs_with(@needs, entry.tracker, limits) catch reason {
+    needs = needs_with(needs, entry.tracker, limits) catch reason {
       entry.state = :suspended
       reports.push(:suspended(Suspension { id: entry.id, path: entry.text, reason }))
       continue
@@ -215,11 +259,20 @@ fn Watcher.make_room(edit self, edit reports: List<Report>) {
   }
 }
 
-fn Watcher.gather_needs(edit self) { gather(@entries, edit @needs, state => state == :active) }
-
 fn gather(entries: [Entry], edit needs: List<Span>, is_wanted: fn(State) -> Bool) {
+  claim is_merged(needs)
+  claim every address: u64 {
+    covers(needs, address)
+      == any entry in entries { is_wanted(entry.state) and entry.tracker.needs(address) }
+  }
+
   needs.clear()
-  for entry in entries {
+  for at, entry in entries {
+    invariant every address: u64 {
+      covers(needs, address)
+        == any done in entries[..at] { is_wanted(done.state) and done.tracker.needs(address) }
+    }
+
     if is_wanted(entry.state) { entry.tracker.add_needs(edit needs) }
   }
 
@@ -228,18 +281,47 @@ fn gather(entries: [Entry], edit needs: List<Span>, is_wanted: fn(State) -> Bool
 
 // Returns `needs` with those of one more path, if the machine can cover them all.
 fn needs_with(needs: [Span], tracker: Tracker, limits: Limits) -> List<Span> fails NoRoom {
+  claim never panics
+  claim if succeeds {
+    is_merged(result)
+      and fewest_watches(result, limits.max_size) <= limits.slots
+      and every address: u64 {
+        covers(result, address) == (covers(needs, address) or tracker.needs(address))
+      }
+  }
+
+  claim if fails { has_no_room(needs, tracker.subject, tracker.sight(), limits) }
+
   var all = copy needs
   tracker.add_needs(edit all)
   merge(edit all)
   needed = fewest_watches(all, limits.max_size)
+  prove every watches: List<Watch> {
+    if is_allowed(watches, limits) and is_cover(watches, all) { needed <= watches.size }
+  } by {
+    none_takes_fewer(all, limits, watches)
+  }
+
   if needed > limits.slots { fail NoRoom { needed, slots: limits.slots } }
   all
 }
 
 // Setting a machine's watches may be slow, so that's only done when they differ.
-fn Watcher.place_watches(edit self, edit machine: any Machine) {
-  @planner.plan(@needs, edit @new_watches)
-  if @new_watches == @watches { return }
-  swap(edit @watches, edit @new_watches)
-  machine.set_watches(@watches)
+fn place_watches(
+  edit machine: any Machine,
+  edit planner: Planner,
+  needs: [Span],
+  edit watches: List<Watch>,
+  edit new_watches: List<Watch>,
+) {
+  proved require is_merged(needs)
+  proved require fewest_watches(needs, planner.limits.max_size) <= planner.limits.slots
+  claim planner.limits == old planner.limits
+  claim is_cover(watches, needs) and is_allowed(watches, planner.limits)
+  claim keeps_machine(old machine, old watches, machine, watches)
+
+  planner.plan(needs, edit new_watches)
+  if new_watches == watches { return }
+  swap(edit watches, edit new_watches)
+  machine.set_watches(watches)
 }
