@@ -15,6 +15,12 @@ import ./src/symbols
 import ./src/types
 import ./src/value
 import ./src/watcher
+import ./src/memory
+import ./src/spans
+
+pub type Span = spans.Span
+
+pub type Memory = memory.Memory
 
 // The program that's being debugged.
 pub type Architecture = types.Architecture

@@ -1,12 +1,13 @@
 // Shares a machine's few watches among the paths that a user has asked for.
 
-part watcher_terms
+part watcher_terms, proofs/reports
 
 import ./cover { Limits, Planner, Watch, fewest_watches, is_allowed, is_cover, is_watched }
 import ./cover { none_takes_fewer }
 import ./machine { Machine, is_modeled, memory_of, watches_of }
+import ./memory { Memory }
 import ./path { BadPath, parse }
-import ./sight { Sight, Subject }
+import ./sight { Reading, Sight, Subject, is_change, only_needs_matter }
 import ./spans { Span, any_overlaps, covers, is_merged, merge }
 import ./symbols { Symbols }
 import ./tracker { Tracker }
@@ -73,6 +74,9 @@ pub type Watcher {
   // Each byte that an active path depends on is watched, by watches that the machine can take.
   claim is_cover(@watches, @needs) and is_allowed(@watches, @planner.limits)
   claim every entry in @entries { entry.state != :moved }
+  claim every entry in @entries {
+    @last_address <= entry.tracker.subject.architecture.last_address()
+  }
   claim is_in_order(@entries)
     and @last_id >= 0
     and every entry in @entries { 1 <= entry.id <= @last_id }
@@ -165,6 +169,27 @@ pub fn Watcher.after_write(
   address: u64,
   size: Size,
 ) -> List<Report> {
+  spec after = memory_of(old machine)
+
+  claim keeps_machine(old machine, old @watches, machine, @watches)
+  claim every before: Memory {
+    if is_modeled(machine)
+        and (old self).is_current(before)
+        and (old self).may_be_write(before, after, address, address + size) {
+      @has_caught_up(old self, before, after, result)
+    }
+  }
+
+  prove every before: Memory {
+    if @is_current(before)
+        and @may_be_write(before, after, address, address + size)
+        and @is_beside(address, address + size) {
+      @has_caught_up(self, before, after, [])
+    }
+  } by {
+    write_beside_changes_nothing(self, before, after, address, address + size)
+  }
+
   if size == 0 { return [] }
 
   // A write that runs past the top of memory may have wrapped around to the bottom.
@@ -178,10 +203,28 @@ pub fn Watcher.after_write(
 // Like `after_write`, but takes it that any byte may have changed. Call this after a trap whose
 // address or size you don't know, and after memory is mapped, unmapped or changed without a trap.
 pub fn Watcher.refresh(edit self, edit machine: any Machine) -> List<Report> {
+  claim keeps_machine(old machine, old @watches, machine, @watches)
+  claim every before: Memory {
+    if is_modeled(machine) and (old self).is_current(before) {
+      @has_caught_up(old self, before, memory_of(machine), result)
+    }
+  }
+
   @catch_up(edit machine, Span { first: 0, last: u64.max_value() })
 }
 
 fn Watcher.catch_up(edit self, edit machine: any Machine, written: Span) -> List<Report> {
+  spec after = memory_of(old machine)
+
+  claim keeps_machine(old machine, old @watches, machine, @watches)
+  claim every before: Memory {
+    if is_modeled(old machine) and (old self).is_current(before) and every entry in old @entries {
+      entry.state != :active or entry.tracker.may_be_write(written, before, after)
+    } {
+      @has_caught_up(old self, before, after, result)
+    }
+  }
+
   var reports = List<Report>()
   if update_entries(edit @entries, machine, written, edit reports) {
     make_room(edit @entries, edit @needs, @planner.limits, proof_only(@watches), edit reports)
@@ -198,12 +241,16 @@ fn update_entries(
   written: Span,
   edit reports: List<Report>,
 ) -> Bool {
-  claim entries.size == old entries.size
-  claim every at, entry in entries { entry.is_update_of((old entries)[at]) }
+  proved require reports.is_empty() and is_in_order(entries)
+  claim are_updated(entries, old entries, entries.size, written, machine)
+  claim are_changes(reports, entries, old entries, entries.size)
   claim result or every at, entry in entries { entry.state == (old entries)[at].state }
 
   var has_any_moved = false
-  for edit entry in entries {
+  for at, edit entry in entries {
+    invariant are_updated(entries, old entries, at, written, machine)
+    invariant are_changes(reports, entries, old entries, at)
+
     if entry.state != :active { continue }
     update = entry.tracker.after_write(machine, written) else continue
     if update.has_moved { (entry.state, has_any_moved) = (:moved, true) }
@@ -227,6 +274,9 @@ fn make_room(
     if is_needed(entries, address) { is_watched(_watches, address) }
   }
 
+  proved require is_in_order(entries)
+  proved require are_in_order(reports) and every report in reports { report is :changed(_) }
+  claim adds_suspensions(reports, old reports, entries, old entries, entries.size, needs, limits)
   claim is_merged(needs) and are_needs_of(needs, entries)
   claim fewest_watches(needs, limits.max_size) <= limits.slots
   claim entries.size == old entries.size
@@ -247,6 +297,7 @@ fn make_room(
   for at, edit entry in entries {
     invariant is_merged(needs) and are_needs_of(needs, entries)
     invariant fewest_watches(needs, limits.max_size) <= limits.slots
+    invariant adds_suspensions(reports, old reports, entries, old entries, at, needs, limits)
 
     if entry.state != :moved { continue }
     needs = needs_with(needs, entry.tracker, limits) catch reason {

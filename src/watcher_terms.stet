@@ -2,6 +2,133 @@
 
 part of watcher
 
+// Whether each active path has the place and the value that following it afresh would find.
+pub spec fn Watcher.is_current(self, memory: Memory) -> Bool { are_current(@entries, memory) }
+
+spec fn are_current(entries: [Entry], memory: Memory) -> Bool {
+  every entry in entries { entry.state != :active or entry.tracker.is_current(memory) }
+}
+
+// Whether a write to the addresses in `from..to` could have turned one memory into the other. One
+// that runs past the last address may have done anything.
+pub spec fn Watcher.may_be_write(self, before: Memory, after: Memory, from: Int, to: Int) -> Bool {
+  every entry in @entries {
+    subject = entry.tracker.subject
+    entry.state != :active
+      or subject.is_write(before, after, from, to)
+      or (from < to and to - 1 > subject.architecture.last_address())
+  }
+}
+
+// Whether the watcher has caught up with a change from one memory to another, and the reports are
+// just what its user should be told of that.
+pub spec fn Watcher.has_caught_up(
+  self,
+  earlier: Watcher,
+  before: Memory,
+  after: Memory,
+  reports: [Report],
+) -> Bool {
+  @is_current(after)
+    and @has_paths_of(earlier)
+    and are_in_order(reports)
+    // No change is missed.
+    and (every entry in earlier.entries {
+      not entry.changes(before, after)
+        or any report in reports { report is :changed(change) and change.id == entry.id }
+    })
+    // No change is made up, and each has the right values.
+    and (every report in reports {
+      if report is :changed(change) {
+        any entry in earlier.entries {
+          entry.changes(before, after)
+            and entry.is_told_by(change, entry.reading_in(before), entry.reading_in(after))
+        }
+      }
+    })
+    and @reports_suspensions(earlier, reports)
+}
+
+spec fn Entry.reading_in(self, memory: Memory) -> Reading {
+  @tracker.subject.sight_in(memory).reading
+}
+
+spec fn Entry.changes(self, before: Memory, after: Memory) -> Bool {
+  @state == :active and is_change(@reading_in(before), @reading_in(after))
+}
+
+spec fn Entry.is_told_by(self, change: Change, before: Reading, after: Reading) -> Bool {
+  change.id == @id
+    and change.path == @text
+    and @tracker.subject.shows(change.before, before)
+    and @tracker.subject.shows(change.after, after)
+}
+
+// Whether it has the same requests as an earlier watcher, and those that were suspended are as they
+// were.
+spec fn Watcher.has_paths_of(self, earlier: Watcher) -> Bool {
+  @last_id == earlier.last_id
+    and @planner.limits == earlier.planner.limits
+    and @entries.size == earlier.entries.size
+    and every at, was in earlier.entries {
+      @entries[at].is_same_request(was) and (was.state == :active or @entries[at] == was)
+    }
+}
+
+spec fn Entry.is_same_request(self, other: Entry) -> Bool {
+  @id == other.id and @text == other.text and @tracker.subject == other.tracker.subject
+}
+
+// Whether each path that's no longer active is reported, and each that's reported had moved to
+// where no watches could cover it along with the paths that are still active.
+spec fn Watcher.reports_suspensions(self, earlier: Watcher, reports: [Report]) -> Bool {
+  @entries.size == earlier.entries.size
+    and (every at, entry in @entries {
+      entry.state == earlier.entries[at].state or any report in reports {
+        report is :suspended(suspension) and suspension.id == entry.id
+      }
+    })
+    and every report in reports {
+      if report is :suspended(suspension) {
+        any at, entry in @entries {
+          earlier.entries[at].state == :active
+            and entry.has_moved_since(earlier.entries[at])
+            and entry.is_crowded_out(suspension, @needs, @planner.limits)
+        }
+      }
+    }
+}
+
+spec fn Entry.has_moved_since(self, earlier: Entry) -> Bool {
+  (now, was) = (@tracker.sight(), earlier.tracker.sight())
+  now.links != was.links or now.target != was.target
+}
+
+spec fn Entry.is_crowded_out(self, suspension: Suspension, needs: [Span], limits: Limits) -> Bool {
+  @state == :suspended
+    and suspension.id == @id
+    and suspension.path == @text
+    and has_no_room(needs, @tracker.subject, @tracker.sight(), limits)
+}
+
+// Whether the changes come first, and each kind is in order of id. So nothing is said twice.
+spec fn are_in_order(reports: [Report]) -> Bool {
+  every j in 0..reports.size {
+    every i in 0..j { comes_before(reports[i], reports[j]) }
+  }
+}
+
+spec fn comes_before(a: Report, b: Report) -> Bool {
+  if (a is :changed(_)) == (b is :changed(_)) { id_in(a) < id_in(b) } else { a is :changed(_) }
+}
+
+spec fn id_in(report: Report) -> PathId {
+  match report {
+    :changed(change) => change.id
+    :suspended(suspension) => suspension.id
+  }
+}
+
 // Whether an active path depends on an address.
 spec fn is_needed(entries: [Entry], address: u64) -> Bool {
   any entry in entries { entry.state == :active and entry.tracker.needs(address) }
@@ -31,24 +158,4 @@ spec fn has_no_room(needs: [Span], subject: Subject, sight: Sight, limits: Limit
       if subject.needs(sight, address) { is_watched(watches, address) }
     })
   }
-}
-
-// Whether this is the same request as an earlier entry. Only an active one is followed again, and
-// it's marked as moved unless it's where it was.
-spec fn Entry.is_update_of(self, earlier: Entry) -> Bool {
-  if earlier.state != :active { return self == earlier }
-  (now, was) = (@tracker.sight(), earlier.tracker.sight())
-  @id == earlier.id
-    and @text == earlier.text
-    and @tracker.subject == earlier.tracker.subject
-    and @state
-      == if now.links == was.links and now.target == was.target { State.active } else { :moved }
-}
-
-// Whether this is an earlier entry, made active or suspended if it had moved.
-spec fn Entry.is_settled_from(self, earlier: Entry) -> Bool {
-  @id == earlier.id
-    and @text == earlier.text
-    and @tracker == earlier.tracker
-    and if earlier.state == :moved { @state != :moved } else { @state == earlier.state }
 }

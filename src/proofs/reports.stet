@@ -1,0 +1,122 @@
+// The stages by which a watcher catches up with a write.
+
+part of watcher
+
+// Whether this is the same request as an earlier entry. Only an active one is followed again, and
+// it's marked as moved unless it's where it was.
+spec fn Entry.is_update_of(self, earlier: Entry) -> Bool {
+  if earlier.state != :active { return self == earlier }
+  @is_same_request(earlier)
+    and @state == if @has_moved_since(earlier) { State.moved } else { :active }
+}
+
+// Whether this is an earlier entry, made active or suspended if it had moved.
+spec fn Entry.is_settled_from(self, earlier: Entry) -> Bool {
+  @id == earlier.id
+    and @text == earlier.text
+    and @tracker == earlier.tracker
+    and if earlier.state == :moved { @state != :moved } else { @state == earlier.state }
+}
+
+spec fn Entry.has_changed_since(self, earlier: Entry) -> Bool {
+  earlier.state == :active and is_change(earlier.tracker.reading(), @tracker.reading())
+}
+
+// Whether the first `count` entries have been updated for a write that left memory as `after`.
+spec fn are_updated(
+  entries: [Entry],
+  earlier: [Entry],
+  count: Int,
+  written: Span,
+  machine: any Machine,
+) -> Bool {
+  0 <= count <= entries.size
+    and entries.size == earlier.size
+    and (every at in 0..count { entries[at].is_update_of(earlier[at]) })
+    and (every at in count..entries.size { entries[at] == earlier[at] })
+    and every before: Memory {
+      every at in 0..count {
+        was = earlier[at].tracker
+        if is_modeled(machine)
+            and earlier[at].state == :active
+            and was.is_current(before)
+            and was.may_be_write(written, before, memory_of(machine)) {
+          entries[at].tracker.is_current(memory_of(machine))
+        }
+      }
+    }
+}
+
+// Whether the reports are the changes of the first `count` entries.
+spec fn are_changes(reports: [Report], entries: [Entry], earlier: [Entry], count: Int) -> Bool {
+  0 <= count <= entries.size
+    and entries.size == earlier.size
+    and are_in_order(reports)
+    and (every at in 0..count {
+      not entries[at].has_changed_since(earlier[at])
+        or any report in reports { report is :changed(change) and change.id == earlier[at].id }
+    })
+    and every report in reports {
+      report is :changed(change) and any at in 0..count {
+        entries[at].has_changed_since(earlier[at])
+          and earlier[at].is_told_by(
+            change,
+            earlier[at].tracker.reading(),
+            entries[at].tracker.reading(),
+          )
+      }
+    }
+}
+
+// Whether the reports are `changes`, and then the suspensions of the first `count` entries.
+spec fn adds_suspensions(
+  reports: [Report],
+  changes: [Report],
+  entries: [Entry],
+  earlier: [Entry],
+  count: Int,
+  needs: [Span],
+  limits: Limits,
+) -> Bool {
+  0 <= count <= entries.size
+    and entries.size == earlier.size
+    and changes.is_prefix_of(reports)
+    and are_in_order(reports)
+    and (every at in 0..count {
+      earlier[at].state != :moved or entries[at].state == :active or any report in reports {
+        report is :suspended(suspension) and suspension.id == earlier[at].id
+      }
+    })
+    and every place in changes.size..reports.size {
+      reports[place] is :suspended(suspension) and any at in 0..count {
+        earlier[at].state == :moved and entries[at].is_crowded_out(suspension, needs, limits)
+      }
+    }
+}
+
+// Whether a write to `from..to` stays within memory, and touches nothing that a path depends on.
+spec fn Watcher.is_beside(self, from: Int, to: Int) -> Bool {
+  (to <= from or to - 1 <= @last_address) and every address: u64 {
+    if from <= address < to { not covers(@needs, address) }
+  }
+}
+
+proof fn write_beside_changes_nothing(
+  watcher: Watcher,
+  before: Memory,
+  after: Memory,
+  from: Int,
+  to: Int,
+) {
+  require watcher.is_current(before) and watcher.may_be_write(before, after, from, to)
+  require watcher.is_beside(from, to)
+  claim watcher.has_caught_up(watcher, before, after, [])
+
+  prove every entry in watcher.entries {
+    if entry.state == :active {
+      entry.tracker.subject.sight_in(after) == entry.tracker.subject.sight_in(before)
+    }
+  } by {
+    only_needs_matter(entry.tracker.subject, before, after, from, to)
+  }
+}
