@@ -46,7 +46,11 @@ pub fn Type.integer_bits(self) -> Bits? {
 }
 
 // The number of bytes that hold any of the bits.
-pub fn Bits.size(self) -> Size { (@skip + @width + 7) / 8 }
+pub fn Bits.size(self) -> Size {
+  claim 8 * (result - 1) < @skip + @width <= 8 * result
+
+  (@skip + @width + 7) / 8
+}
 
 // The integer's bits in each of its bytes.
 pub fn Bits.mask(self, order: ByteOrder) -> List<u8> {

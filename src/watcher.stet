@@ -82,6 +82,8 @@ pub type Watcher {
     and every entry in @entries { 1 <= entry.id <= @last_id }
 
 pub fn Watcher.new(limits: Limits) -> Watcher {
+  claim result.entries.is_empty() and result.watches.is_empty() and result.planner.limits == limits
+
   Watcher {
     entries: [],
     last_id: 0,
@@ -99,6 +101,30 @@ const undescribed = "parse only accepts a path whose type is fully described"
 // changes nothing.
 pub fn Watcher.watch(edit self, edit machine: any Machine, symbols: Symbols, text: Str) -> PathId
     fails BadPath | NoRoom {
+  spec memory = memory_of(old machine)
+
+  claim keeps_machine(old machine, old @watches, machine, @watches)
+  claim if fails {
+    identical(self, old self) and identical(machine, old machine)
+  }
+
+  claim (fails BadPath(_)) == (parse(symbols, text) fails _)
+  claim if succeeds { @adds_path(old self, result, text) }
+  claim if parse(symbols, text) returns parsed
+      and symbols.mask(parsed.type) returns bits
+      and symbols.least_data(parsed.type) returns least_size {
+    subject = Subject { path: parsed, architecture: symbols.architecture, mask: bits }
+    if succeeds {
+      @entries.last() is some(entry)
+        and entry.tracker.subject == subject
+        and (not is_modeled(machine) or entry.tracker.is_current(memory))
+    } else {
+      least_size > @planner.limits.slots * @planner.limits.max_size
+        or not is_modeled(machine)
+        or has_no_room(@needs, subject, subject.sight_in(memory), @planner.limits)
+    }
+  }
+
   path = parse(symbols, text)
 
   // A value that could never be covered is refused before any memory is set aside for it.
@@ -119,6 +145,11 @@ pub fn Watcher.watch(edit self, edit machine: any Machine, symbols: Symbols, tex
 
 // Forgets a path, and frees the watches that only it needed. Returns false if there's no such path.
 pub fn Watcher.unwatch(edit self, edit machine: any Machine, id: PathId) -> Bool {
+  claim keeps_machine(old machine, old @watches, machine, @watches)
+  claim result == (old @entries).any(entry => entry.id == id)
+  claim @entries == (old @entries).filter(entry => entry.id != id)
+  claim @last_id == old @last_id and @planner.limits == old @planner.limits
+
   at = @position(id) else return false
   @entries.remove(at)
   gather(@entries, edit @needs, state => state == :active)
@@ -131,6 +162,28 @@ pub fn Watcher.unwatch(edit self, edit machine: any Machine, id: PathId) -> Bool
 // suspended, that's returned as a change. An active path is left alone. A failure changes nothing.
 pub fn Watcher.resume(edit self, edit machine: any Machine, id: PathId) -> Change?
     fails NoRoom | UnknownPath {
+  spec memory = memory_of(old machine)
+
+  claim keeps_machine(old machine, old @watches, machine, @watches)
+  claim if fails {
+    identical(self, old self) and identical(machine, old machine)
+  }
+
+  claim (fails UnknownPath) == not (old @entries).any(entry => entry.id == id)
+  claim @last_id == old @last_id and @planner.limits == old @planner.limits
+  claim @entries.size == old @entries.size and every at, was in old @entries {
+    if was.id != id or was.state == :active {
+      @entries[at] == was and (was.id != id or (succeeds and result is none))
+    } else if succeeds {
+      @entries[at].resumes(was, result)
+        and (not is_modeled(machine) or @entries[at].tracker.is_current(memory))
+    } else {
+      subject = was.tracker.subject
+      not is_modeled(machine)
+        or has_no_room(@needs, subject, subject.sight_in(memory), @planner.limits)
+    }
+  }
+
   at = @position(id) else fail UnknownPath { id }
   if @entries[at].state == :active { return none }
 
@@ -148,11 +201,21 @@ pub fn Watcher.resume(edit self, edit machine: any Machine, id: PathId) -> Chang
 
 // Whether changes to a path are being reported.
 pub fn Watcher.is_active(self, id: PathId) -> Bool {
+  claim result == any entry in @entries { entry.id == id and entry.state == :active }
+
   @position(id) is some(at) and @entries[at].state == :active
 }
 
 // Returns the value of an active path, or none for any other.
 pub fn Watcher.value(self, id: PathId) -> Value? {
+  claim never panics
+  claim (result is not none) == @is_active(id)
+  claim every entry in @entries {
+    if entry.id == id and result is some(value) {
+      entry.tracker.subject.shows(value, entry.tracker.reading())
+    }
+  }
+
   entry = @entries[try @position(id)]
   if entry.state == :active { entry.tracker.value() } else { none }
 }

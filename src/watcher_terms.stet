@@ -129,6 +129,27 @@ spec fn id_in(report: Report) -> PathId {
   }
 }
 
+// Whether it has an earlier watcher's paths as they were, and then an active one with the next id.
+spec fn Watcher.adds_path(self, earlier: Watcher, id: PathId, text: Str) -> Bool {
+  id == earlier.last_id + 1
+    and @last_id == id
+    and @planner.limits == earlier.planner.limits
+    and @entries.last() is some(entry)
+    and @entries == earlier.entries + [entry]
+    and entry.id == id
+    and entry.text == text
+    and entry.state == :active
+}
+
+// Whether this is an earlier entry made active, and `missed` is just how its value has changed.
+spec fn Entry.resumes(self, earlier: Entry, missed: Change?) -> Bool {
+  (before, after) = (earlier.tracker.reading(), @tracker.reading())
+  @is_same_request(earlier) and @state == :active and match missed {
+    none => not is_change(before, after)
+    some(change) => is_change(before, after) and @is_told_by(change, before, after)
+  }
+}
+
 // Whether an active path depends on an address.
 spec fn is_needed(entries: [Entry], address: u64) -> Bool {
   any entry in entries { entry.state == :active and entry.tracker.needs(address) }
