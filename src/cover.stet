@@ -18,7 +18,11 @@ pub data Limits { slots: Size, min_size: WatchSize = 1, max_size: WatchSize }
 
 pub data Watch { address: u64, size: WatchSize } where (address & (size - 1)) == 0
 
-pub fn Watch.last(self) -> u64 { @address | (@size - 1) }
+pub fn Watch.last(self) -> u64 {
+  claim result == @address + @size - 1
+
+  @address | (@size - 1)
+}
 
 Watch is Shown {
   fn text(self) -> Text { "0x{@address.hex(1)}+{@size}" }

@@ -14,8 +14,10 @@ pub trait Machine {
 
   // Replaces all of the machine's watches. From then on, a write that overlaps one has to trap.
   set_watches(edit self, watches: [Watch])
-    claim (@as_model() is none) == ((old self).as_model() is none)
-    claim if (old self).as_model() is some(model) { @as_model() == Model { ..model, watches } }
+    claim match (old self).as_model() {
+      some(model) => @as_model() == Model { ..model, watches }
+      none => @as_model() is none
+    }
 
   // What proofs know of the machine. One that leaves this out has nothing to prove.
   spec as_model(self) -> Model? { none }

@@ -31,3 +31,15 @@ pub spec fn Memory.agrees_on(self, other: Memory, spans: [Span]) -> Bool {
     every place in span.first..span.last + 1 { @at(place) == other.at(place) }
   }
 }
+
+// Whether a write to the addresses in `from..to`, which maps and unmaps nothing, could have turned
+// this memory into the other.
+pub spec fn Memory.is_written_in(self, after: Memory, from: Int, to: Int) -> Bool {
+  every address: u64 {
+    if from <= address < to {
+      (@at(address) is none) == (after.at(address) is none)
+    } else {
+      @at(address) == after.at(address)
+    }
+  }
+}

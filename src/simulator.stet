@@ -1,7 +1,7 @@
 // A small machine to try a watcher on: one stretch of memory, and some watch registers.
 
-import ./cover { Limits, Watch }
-import ./machine { Machine, Model }
+import ./cover { Limits, Watch, is_watched }
+import ./machine { Machine, Model, memory_of }
 import ./memory { Memory }
 import ./spans { Span }
 
@@ -11,6 +11,7 @@ pub type Simulator {
   base: u64,
   memory: List<u8>,
 }
+  claim @base + @memory.size <= 1 << 64
 
 pub data Unmapped { address: u64 }
 
@@ -27,10 +28,29 @@ pub fn Simulator.new(limits: Limits, base: u64, size: Size) -> Simulator {
 
 // Stores some bytes, and returns whether that trapped.
 pub fn Simulator.write(edit self, address: u64, bytes: [u8]) -> Bool fails Unmapped {
+  spec end = address + bytes.size
+
+  claim @watches == old @watches
+    and memory_of(old self).is_written_in(memory_of(self), address, end)
+  claim if bytes.size > 0 {
+    succeeds == memory_of(old self).can_read(address, bytes.size)
+  }
+
+  claim if succeeds {
+    memory_of(self).bytes(address, bytes.size) == bytes
+      and result == any place: u64 { address <= place < end and is_watched(@watches, place) }
+  }
+
   at = @offset_of(address, bytes.size) else fail Unmapped { address }
   @memory[at..at + bytes.size].copy_from(bytes)
 
   written = Span.of(address, bytes.size) else return false
+  prove every watch in @watches {
+    if watch.address < end and address < watch.address + watch.size {
+      is_watched(@watches, max(address, watch.address))
+    }
+  }
+
   @watches.any(watch => written.overlaps(Span { first: watch.address, last: watch.last() }))
 }
 

@@ -244,9 +244,7 @@ pub fn Watcher.after_write(
   }
 
   prove every before: Memory {
-    if @is_current(before)
-        and @may_be_write(before, after, address, address + size)
-        and @is_beside(address, address + size) {
+    if @is_current(before) and @is_missed_by(before, after, address, address + size) {
       @has_caught_up(self, before, after, [])
     }
   } by {
@@ -261,6 +259,24 @@ pub fn Watcher.after_write(
   written = Span { first: address, last: address + u64(size - 1) }
   if not any_overlaps(@needs, written) { return [] }
   @catch_up(edit machine, written)
+}
+
+// A write that doesn't trap leaves nothing to report.
+pub proof fn untrapped_write_changes_nothing(
+  watcher: Watcher,
+  before: Memory,
+  after: Memory,
+  from: Int,
+  to: Int,
+) {
+  require watcher.is_current(before) and before.is_written_in(after, from, to)
+  require every address: u64 {
+    if from <= address < to { not is_watched(watcher.watches, address) }
+  }
+
+  claim watcher.has_caught_up(watcher, before, after, [])
+
+  write_beside_changes_nothing(watcher, before, after, from, to)
 }
 
 // Like `after_write`, but takes it that any byte may have changed. Call this after a trap whose

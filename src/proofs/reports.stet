@@ -94,11 +94,14 @@ spec fn adds_suspensions(
     }
 }
 
-// Whether a write to `from..to` stays within memory, and touches nothing that a path depends on.
-spec fn Watcher.is_beside(self, from: Int, to: Int) -> Bool {
-  (to <= from or to - 1 <= @last_address) and every address: u64 {
-    if from <= address < to { not covers(@needs, address) }
-  }
+// Whether memory changed by a write to `from..to` that touched nothing that a path depends on.
+spec fn Watcher.is_missed_by(self, before: Memory, after: Memory, from: Int, to: Int) -> Bool {
+  (every entry in @entries {
+    entry.state != :active or entry.tracker.subject.is_write(before, after, from, to)
+  })
+    and every address: u64 {
+      if from <= address < to { not covers(@needs, address) }
+    }
 }
 
 proof fn write_beside_changes_nothing(
@@ -108,8 +111,7 @@ proof fn write_beside_changes_nothing(
   from: Int,
   to: Int,
 ) {
-  require watcher.is_current(before) and watcher.may_be_write(before, after, from, to)
-  require watcher.is_beside(from, to)
+  require watcher.is_current(before) and watcher.is_missed_by(before, after, from, to)
   claim watcher.has_caught_up(watcher, before, after, [])
 
   prove every entry in watcher.entries {
