@@ -36,6 +36,11 @@ test followed {
   "jobs[running].owner->id"       => "bad_index by [1008]"
   "jobs[jobs[0].owner->id]"       => "null_pointer by [1028]"
   "current->next->next"           => "unreadable by [1000 1048]"
+  "current[-0x1].owner"           => "1028 by [1000]"
+  "current->owner->name[0XFFFF]"  => "1110f by [1000 1040]"
+  "current[0x0800000000000000]"   => "c000000000001038 by [1000]"
+  "current[0x7fffffffffffffff]"   => "unreadable by [1000]"
+  "current[-0x7fffffffffffffff]"  => "unreadable by [1000]"
 }
 
 fn refusal(text: Str) -> Text {
@@ -68,6 +73,20 @@ test "a target that's too large to exist is refused" {
   var symbols = sample_symbols()
   symbols.add_variable("vast", 0, :pointer(:array(:record("Job"), (1 << 56) / 22)))
   expect parse(symbols, "*vast") fails BadPath { problem: "an array has more than 2^56 bytes", .. }
+}
+
+test "a record that's all padding is refused" {
+  var symbols = Symbols()
+  symbols.add_record("Blank", 4, [])
+  symbols.add_variable("blank", 0, :record("Blank"))
+  expect parse(symbols, "blank") fails BadPath { problem: "it has no bytes to watch", .. }
+}
+
+test "a name can have whatever a C compiler allows" {
+  name = each("Top_9", "$this", "größe")
+  var symbols = Symbols()
+  symbols.add_variable(name, 0x20, :unsigned(1))
+  expect parse(symbols, name).route.start == 0x20
 }
 
 test "a path has to be whole" {

@@ -10,6 +10,7 @@ pub data StrictMachine {
   simulator: Simulator,
   architecture: Architecture = Architecture {},
   unmapped: Set<u64> = Set(),
+  times_set: Int = 0,
 }
 
 // Memory keeps its contents while it's unmapped.
@@ -48,5 +49,6 @@ pub StrictMachine is Machine {
   fn set_watches(edit self, watches: [Watch]) {
     if watches.any(watch => watch.address % watch.size != 0) { panic("a watch is misaligned") }
     @simulator.set_watches(watches)
+    @times_set += 1
   }
 }

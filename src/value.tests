@@ -4,6 +4,7 @@ test "each kind of number is decoded in the machine's byte order" {
   (type, high_first, value) = each<(Type, List<u8>, Value)>(
     (:unsigned(3), [0x81, 2, 3], :unsigned(0x81_0203)),
     (:signed(2), [0xff, 0xfe], :signed(-2)),
+    (:signed(8), [0x80, 0, 0, 0, 0, 0, 0, 0], :signed(Int.min_value())),
     (:bit_field(Bits { skip: 4, width: 8, is_signed: true }), [0x0f, 0xd0], :signed(-3)),
     (:float32, [0x3f, 0xc0, 0, 0], :float(1.5)),
     (:float64, [0xc0, 0x04, 0, 0, 0, 0, 0, 0], :float(-2.5)),

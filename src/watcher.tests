@@ -1,7 +1,7 @@
 import ./sample { current, heap, jobs, pointer, running, sample_machine, sample_symbols }
 import ./simulator { Simulator }
 import ./strict_machine { StrictMachine }
-import ./types { Architecture }
+import ./types { Architecture, Type }
 
 type Session { machine: StrictMachine, symbols: Symbols, watcher: Watcher }
 
@@ -228,4 +228,45 @@ test "a refused path doesn't use up an id" {
   expect session.watch("current->owner->status") == 1
   expect session.watch(each("jobs[2].share", "all", "nothing")) fails _
   expect session.watch("current") == 2
+}
+
+test "a target that could never be covered is refused even while it's missing" {
+  var session = Session(4)
+  session.symbols.add_variable("fits", heap, :pointer(:array(:unsigned(1), 32)))
+  session.symbols.add_variable("spills", heap, :pointer(:array(:unsigned(1), 33)))
+  expect session.watch("*fits") == 1
+  expect session.watch("*spills") fails NoRoom { needed: 5, slots: 4 }
+}
+
+test "the machine's watches are only set when they differ" {
+  var session = Session(4)
+  _ = session.watch("current->owner->id")
+  id = session.watch("current->owner")
+  _ = session.watcher.unwatch(edit session.machine, id)
+  expect session.refresh() == "" and session.machine.times_set == 1
+}
+
+test "a write may wrap around for any of a watcher's architectures" {
+  var machine = Simulator(Limits { slots: 1, max_size: 1 }, 0, 1), watcher = Watcher(machine.limits)
+  for pointer_size in [2, 8] {
+    var symbols = Symbols(Architecture { pointer_size })
+    symbols.add_variable("first", 0, :unsigned(1))
+    _ = watcher.watch(edit machine, symbols, "first")
+  }
+
+  _ = machine.write(0, [1])
+  expect watcher.after_write(edit machine, 0xffff, 2).size == 2
+}
+
+// The proofs start from a parsed path and its mask, and this tries what comes before.
+test "a variable of any type is either watched or refused" (type: Type) {
+  var session = Session(64)
+  session.symbols.add_variable("any", heap, :pointer(type))
+  _ = session.machine.write(heap, pointer(heap + 8))
+  id = session.watch("*any") catch _ {
+    expect session.watches() == ""
+    return
+  }
+
+  expect session.watcher.is_active(id) and session.refresh() == ""
 }
