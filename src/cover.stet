@@ -178,7 +178,6 @@ fn Planner.add_node(edit self, spans: [Span], window: Span, spare: Size) -> Size
 
   block = block_around(needed, @limits.min_size)
   proof smallest_block(needed, @limits.min_size, window)
-  prove covers(spans, needed.first)
   proof covered_is_touched(@spans, @limits.max_size, block, needed.first)
   prove every address: u64 {
     if window.has(address) and covers(spans, address) { needed.has(address) }

@@ -122,6 +122,7 @@ proof fn only_links_matter_to_step(
   claim trail_of_step(step, address, architecture, after)
     == trail_of_step(step, address, architecture, before)
 
+  // A step reads nothing but its own links.
   if step is :follow_pointer {
     reads_alike(before, after, address, architecture.pointer_size)
   }

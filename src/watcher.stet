@@ -328,7 +328,7 @@ fn update_entries(
   var has_any_moved = false
   for at, edit entry in entries {
     invariant are_updated(entries, old entries, at, written, machine)
-    invariant are_changes(reports, entries, old entries, at)
+    invariant are_changes(reports, entries, old entries, at)  // The rest have yet to be reported.
 
     if entry.state != :active { continue }
     update = entry.tracker.after_write(machine, written) else continue
@@ -374,8 +374,6 @@ fn make_room(
   gather(entries, edit needs, state => state == :active)
   proof none_takes_fewer(needs, limits, _watches)
   for at, edit entry in entries {
-    invariant is_merged(needs) and are_needs_of(needs, entries)
-    invariant fewest_watches(needs, limits.max_size) <= limits.slots
     invariant adds_suspensions(reports, old reports, entries, old entries, at, needs, limits)
 
     if entry.state != :moved { continue }
@@ -397,12 +395,7 @@ fn gather(entries: [Entry], edit needs: List<Span>, is_wanted: fn(State) -> Bool
   }
 
   needs.clear()
-  for at, entry in entries {
-    invariant every address: u64 {
-      covers(needs, address)
-        == any done in entries[..at] { is_wanted(done.state) and done.tracker.needs(address) }
-    }
-
+  for entry in entries {
     if is_wanted(entry.state) { entry.tracker.add_needs(edit needs) }
   }
 

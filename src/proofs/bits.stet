@@ -20,13 +20,12 @@ proof fn little_field(bits: Bits, word: u64, extra: u64) {
   claim (u64(low) <<% (64 - bits.width)) >> (64 - bits.width)
     == bits_of(Int(word) + (Int(extra) << 64), bits.skip, bits.width)
 
-  prove low == ((Int(word) + (Int(extra) << 64)) >> bits.skip) % (1 << 64) by { cases bits.skip }
   keeps_low_bits((Int(word) + (Int(extra) << 64)) >> bits.skip, u64(low), bits.width)
 }
 
 proof fn keeps_low_bits(number: Int, low: u64, width: BitWidth) {
   require number >= 0, low == number % (1 << 64)
-  claim (low <<% (64 - width)) >> (64 - width) == number % (1 << width) by { cases width }
+  claim (low <<% (64 - width)) >> (64 - width) == number % (1 << width)
 }
 
 proof fn big_field(bits: Bits, word: u64, extra: u64) {
@@ -36,16 +35,12 @@ proof fn big_field(bits: Bits, word: u64, extra: u64) {
 
   spec number = if size == 9 { (Int(word) << 8) + extra } else { Int(word) }
   claim ((word <<% (64 - 8 * min(size, 8) + bits.skip)) | (extra >> (8 - bits.skip)))
-        >> (64 - bits.width)
-      == bits_of(number, bits.bits_below(:big), bits.width) by {
-    cases bits.skip, bits.width
-  }
+      >> (64 - bits.width)
+    == bits_of(number, bits.bits_below(:big), bits.width)
 }
 
 proof fn sign_extends(word: u64, width: BitWidth) {
   spec unsigned = Int(word >> (64 - width))
   claim Int.wrap(word) >> (64 - width)
-      == if unsigned >= 1 << (width - 1) { unsigned - (1 << width) } else { unsigned } by {
-    cases width
-  }
+    == if unsigned >= 1 << (width - 1) { unsigned - (1 << width) } else { unsigned }
 }

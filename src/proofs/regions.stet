@@ -70,7 +70,6 @@ proof fn counts_every_span(spans: [Span], size: WatchSize) {
 
   prove every gap in done..end { not is_touched(spans, size, gap) }
   prove touched_between(spans, size, done, end) == 0
-  counts_add_up(spans, size, 0, done, end)
 }
 
 // The first of a span's addresses that's in a region which it touches.
@@ -97,7 +96,6 @@ proof fn touched_is_watched(spans: [Span], limits: Limits, watches: [Watch], at:
       is some(span) {
     address = first_in_region(span, size, u64(at))
     prove covers(spans, address)
-    prove is_watched(watches, address)
     if watches.first_where(watch => watch.address <= address < watch.address + watch.size)
         is some(watch) {
       watch_is_in_one_region(watch, size, address)

@@ -77,8 +77,6 @@ spec fn is_laid_out(watches: [Watch], limits: Limits, end: Int) -> Bool {
 // Whether a number is some zeros and then some ones.
 spec fn is_low_mask(bits: u64) -> Bool { (bits & (bits +% 1)) == 0 }
 
-proof fn mask_of_size(size: WatchSize) { claim is_low_mask(u64(size - 1)) }
-
 proof fn larger_mask_has_smaller(small: u64, large: u64) {
   require is_low_mask(small), is_low_mask(large), small <= large
   claim (small & large) == small
@@ -124,8 +122,6 @@ proof fn smallest_block(span: Span, min_size: WatchSize, outer: Span) {
   mask = outer.first ^ outer.last
   least = u64(min_size - 1)
   size_of_block(outer)
-  size_of_block(block)
-  mask_of_size(min_size)
   larger_mask_has_smaller(least, mask)
   shares_high_bits(outer, span.first)
   shares_high_bits(outer, span.last)
@@ -152,7 +148,7 @@ proof fn region_by_mask(a: u64, b: u64, size: WatchSize) {
   claim (region(a, size) == region(b, size)) == ((a ^ b) < size)
 
   shift = size.trailing_zeros()
-  prove (a >> shift == b >> shift) == ((a ^ b) < u64(1) << shift) by { cases shift }
+  prove (a >> shift == b >> shift) == ((a ^ b) < u64(1) << shift)
 }
 
 proof fn splits_in_two(block: Span, limits: Limits, middle: u64) {
@@ -170,7 +166,6 @@ proof fn splits_in_two(block: Span, limits: Limits, middle: u64) {
 
   mask = block.first ^ block.last
   size_of_block(block)
-  mask_of_size(limits.min_size)
   half_of_mask(u64(limits.min_size - 1), mask)
   prove (middle ^ u64(middle + 1)) == mask
   region_by_mask(middle, u64(middle + 1), limits.max_size)
@@ -182,9 +177,6 @@ proof fn covered_is_touched(spans: [Span], size: WatchSize, window: Span, addres
   claim touched_in(spans, size, window) >= 1
 
   at = region(address, size)
-  prove is_touched(spans, size, at)
-  prove touched_between(spans, size, at, at + 1) == 1
-  counts_add_up(spans, size, region(window.first, size), at, at + 1)
   counts_add_up(spans, size, region(window.first, size), at + 1, region(window.last, size) + 1)
 }
 

@@ -26,7 +26,10 @@ proof fn write_leaves_the_rest(tracker: Tracker, written: Span, before: Memory, 
   if tracker.target is some(target) and not any piece in tracker.pieces {
     target.first + piece.first <= written.last and written.first <= target.first + piece.last
   } {
+    // A target has some data, so this isn't the write of every address.
     prove tracker.pieces[0].last < target.size()
+
+    // It touched only neighbors and padding.
     only_needs_matter(tracker.subject, before, after, written.first, written.last + 1)
   }
 }
