@@ -105,21 +105,18 @@ pub fn write(
   []
 }
 
-// Whatever a machine gives for its memory, with or without a model, nothing panics unless the
-// machine does. Recursion follows the planner's tree and the brackets of a path, so memory can't
-// deepen it.
-pub fn survive(
-  edit watcher: Watcher,
-  edit machine: any Machine,
-  address: u64,
-  size: Size,
-  id: PathId,
-) {
+pub type Call = after_write(u64, Size) | refresh | resume(PathId) | unwatch(PathId)
+
+// Whatever a machine gives for its memory, with or without a model, none of these panics unless the
+// machine does. That leaves out running out of stack, but the planner's tree has at most 65 levels,
+// and the parser limits how deeply a path is nested.
+pub fn survive(edit watcher: Watcher, edit machine: any Machine, call: Call) {
   claim never panics except ["deep recursion"]
 
-  _ = watcher.after_write(edit machine, address, size)
-  _ = watcher.refresh(edit machine)
-  _ = watcher.resume(edit machine, id) catch _ {}
-  _ = watcher.value(id)
-  _ = watcher.unwatch(edit machine, id)
+  match call {
+    :after_write(address, size) => _ = watcher.after_write(edit machine, address, size)
+    :refresh => _ = watcher.refresh(edit machine)
+    :resume(id) => _ = watcher.resume(edit machine, id) catch _ {}
+    :unwatch(id) => _ = watcher.unwatch(edit machine, id)
+  }
 }

@@ -110,6 +110,8 @@ pub fn Watcher.watch(edit self, edit machine: any Machine, symbols: Symbols, tex
 
   claim (fails BadPath(_)) == (parse(symbols, text) fails _)
   claim if succeeds { @adds_path(old self, result, text) }
+
+  // The new path is the one that was asked for, and it's refused only if it can't be covered.
   claim if parse(symbols, text) returns parsed
       and symbols.mask(parsed.type) returns bits
       and symbols.least_data(parsed.type) returns least_size {
@@ -341,7 +343,8 @@ fn update_entries(
   has_any_moved
 }
 
-// Makes each path that has moved active again, or else suspends it.
+// Makes each path that has moved active again, or else suspends it. `_watches` are those from
+// before the write, which show the prover that the other paths fit.
 fn make_room(
   edit entries: List<Entry>,
   edit needs: List<Span>,
