@@ -25,7 +25,9 @@
   null pointer leaves it with no target.
 - A path that has no value before a write and none after it hasn't changed, even if the reason has.
 - Floats are compared by their bits: the same NaN is no change, and 0 to -0 is one.
-- A place that can't be read is still watched, in case a write is what maps it in.
+- A place that can't be read is still watched, in case a write is what maps it in. Its padding and
+  its neighbors aren't, so if a write to just those makes it readable, that takes a `refresh` to find.
 - A record or an array is read whole, so it's unreadable if any of its bytes are, even padding.
+- The machine's watches are set only when they differ from the ones that it has.
 - A decimal index can't begin with 0, since C would read it as octal.
 - `*`, parentheses and brackets can be nested about 250 deep.

@@ -60,7 +60,8 @@ fields may overlap as in a union (src/types.stet). Variables stay at one address
 **Your own machine** needs the two methods of the trait `Machine`, `load` and `set_watches`
 (src/machine.stet). `Limits` says how many watches it has, and their smallest and largest sizes. Sizes
 are powers of two, and a watch's address is a multiple of its size. Of all the ways to cover the
-paths, the watcher takes one that watches the fewest bytes.
+paths, the watcher takes one that watches the fewest bytes. The trait's third member, `as_model`, is
+for this package's proofs, and you can leave it out.
 
 ## Speed
 These are from bench/main.stet, on one core, and include the simulated write.
@@ -75,15 +76,46 @@ A path holds two or three times its target's size in memory, and a report copies
 an 8 MiB array of padded records being watched, a report takes 1.5 ms and a move about 20 ms.
 
 ## What's proved and what's tested
-**Proved:** Merging the ranges that paths depend on loses no byte and adds none, and the search of
-those ranges finds a write exactly when it touches one. The block that's chosen around a range holds
-all of it, and is aligned. No pointer or index that's read from memory can overflow the arithmetic
-that follows a path.
+**Proved,** for every path, memory and set of limits:
+- **Every change is reported, once,** with the right old and new values, even if it came from a
+  pointer or an index, and even though the watcher only hears of the writes that trap. `refresh` does
+  the same after any change at all, and `resume` returns the change that a path missed.
+- **Nothing else is reported as a change.** A write to a neighbor or to padding, or one that leaves a
+  value as it was, gives none.
+- **An active path is always covered.** One that stops being active is reported in that same call.
+  Only a path that has moved is suspended, and only if no choice of watches would cover it along with
+  the active ones. `watch` and `resume` fail with `NoRoom` only for that reason, or because the target
+  has more data than all the watches could cover. If they fail, nothing changes.
+- **The watches suit the machine** in number, size and alignment. No load is empty or runs past the
+  last address.
+- **Nothing in memory makes it panic.** That covers all of `after_write`, `refresh`, `resume`,
+  `unwatch` and `value`, and the parts of `watch` that follow the path and plan the watches.
+- **Integers, bit fields, floats and pointers are decoded rightly** in both byte orders.
 
-**Checked on every call:** No watch is misaligned, or has a size that isn't a power of two.
+proved.stet puts these together for a session. What a path's value is, and what the user should be
+told, are said plainly in src/trail.stet, src/sight.stet and src/watcher_terms.stet.
 
-**Only tested:** That every change is reported and nothing else is, that a path is refused or
-suspended just when it has to be, and that the watches cover the paths, fit the machine and take the
-fewest bytes. tests/model.tests runs random writes beside a plain model that works out every path
-after every write and tries every cover, with 16-, 32- and 64-bit pointers in both byte orders.
-Parsing paths and decoding values are only tested too.
+**Where the proofs stop:**
+- They start from a parsed path and the bits of its target that aren't padding. Parsing the path,
+  working out those bits and counting a target's data are only tested.
+- They take it that the machine loads what's in memory, keeps the watches that it's given, and traps
+  on a write that overlaps one. That's proved of `Simulator`, and nothing checks it of yours. The
+  machine also has to have the `Limits` that the watcher was given, or `Simulator` panics.
+- They take it that you call `after_write` after each trap, and `refresh` after memory is mapped,
+  unmapped or changed in any other way. `after_write` is also proved for a trapped write that maps in
+  just the bytes that it stores, unless some are a target's padding.
+- What the machine is asked is proved where it's called, in `load_within` and `place_watches`. Only
+  the tests would catch a bad call that was added elsewhere.
+- Running out of memory or stack isn't covered. A target takes memory for all of its bytes, even
+  padding, and only its data counts toward the limit above.
+
+**Checked on every call** of `watch`: that the target has some data, and a size that suits its type.
+
+**Only tested:** That the watches take the fewest bytes, that the older of two moved paths gets room
+first, the numbers in a `NoRoom`, and how reports print. tests/model.tests runs random writes,
+mappings and refreshes beside a plain model that works out every path after every step and tries every
+cover, with 16-, 32- and 64-bit pointers in both byte orders. Its machine fails the test if it's asked
+for anything that `Machine` rules out.
+
+A program that imports this package proves some of the claims again for its own machine, which takes
+about half a minute the first time.
