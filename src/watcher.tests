@@ -1,6 +1,7 @@
 import ./sample { current, heap, jobs, pointer, running, sample_machine, sample_symbols }
 import ./simulator { Simulator }
 import ./strict_machine { StrictMachine }
+import ./symbols { Field }
 import ./types { Architecture, Type }
 
 type Session { machine: StrictMachine, symbols: Symbols, watcher: Watcher }
@@ -133,6 +134,21 @@ test "an index in memory is a link, just as a pointer is" {
   expect session.write(running, [4])
     == "jobs[running].owner changed from 0x0 to <index out of range>"
   expect session.watches() == "0x1008+1"
+}
+
+test "an empty stack has no top item, even if its array is flexible" {
+  var session = Session(4)
+  session.symbols.add_record("Stack", 2, [
+    Field { name: "top", offset: 0, type: :signed(1) },
+    Field { name: "pushes", offset: 1, type: :unsigned(1) },
+    Field { name: "items", offset: 2, type: :flexible_array(:unsigned(1)) },
+  ])
+
+  session.symbols.add_variable("stack", heap, :record("Stack"))
+  _ = session.watch("stack.items[stack.top]")
+  expect session.write(heap, [0xff])
+    == "stack.items[stack.top] changed from 0 to <index out of range>"
+  expect session.write(heap + 1, [9]) == "no trap"
 }
 
 test "a write that wraps around the top of memory is noticed at the bottom" {
