@@ -43,6 +43,32 @@ test followed {
   "current[-0x7fffffffffffffff]"  => "unreadable by [1000]"
 }
 
+// Where a path leads when `list` is a variable of some type at `heap`, whose first bytes point to
+// itself, and `running` is `index`. Returns none if the path is refused or leads nowhere.
+fn end_of(take type: Type, text: Str, index: i8) -> u64? {
+  var symbols = sample_symbols(), machine = sample_machine(), links = List<Span>()
+  symbols.add_variable("list", heap, type) catch _ { return none }
+  _ = machine.write(heap, pointer(heap))
+  _ = machine.write(running, [u8.wrap(index)])
+  parsed = parse(symbols, text) catch _ { return none }
+  parsed.route.follow(machine, symbols.architecture, edit links) catch _ { none }
+}
+
+test "an index leads to its own item, and never out of an array" {
+  (type, first, last) = each<(Type, Int, Int)>(
+    (:array(:signed(2), 0), 0, -1),
+    (:array(:signed(2), 5), 0, 4),
+    (:flexible_array(:signed(2)), 0, 127),
+    (:pointer(:signed(2)), -128, 127),
+  )
+
+  for index in -128..=127 {
+    item = if first <= index <= last { some(u64(i128(heap) + 2 * index)) } else { none }
+    expect end_of(type, "list[{index}]", 0) == item
+    expect end_of(type, "list[running]", i8(index)) == item
+  }
+}
+
 fn refusal(text: Str) -> Text {
   symbols = sample_symbols()
   _ = parse(symbols, text) catch e { return "{e.at}: {e.problem}" }
