@@ -29,5 +29,6 @@
   its neighbors aren't, so if a write to just those makes it readable, that takes a `refresh` to find.
 - A record or an array is read whole, so it's unreadable if any of its bytes are, even padding.
 - The machine's watches are set only when they differ from the ones that it has.
+- A negative index is outside any array, even a flexible one. Only a pointer can have one.
 - A decimal index can't begin with 0, since C would read it as octal.
 - `*`, parentheses and brackets can be nested about 250 deep.

@@ -4,7 +4,7 @@
 //     primary = name | "(" path ")"
 
 import scan { ParseError, Scanner }
-import ./route { Index, Offset, Route }
+import ./route { Index, Items, Offset, Route }
 import ./symbols { Symbols }
 import ./types { Type }
 
@@ -95,11 +95,10 @@ fn Path.add_field(edit self, symbols: Symbols, edit input: Scanner) {
 }
 
 fn Path.add_index(edit self, symbols: Symbols, edit input: Scanner, bracket: Size) {
-  // Only an array knows how many items it has.
-  var count: Size? = none
+  var items = Items.pointer
   match copy @type {
-    :array(item, size) => (@type, count) = (item, size)
-    :flexible_array(item) => @type = item
+    :array(item, count) => (@type, items) = (item, :array(count))
+    :flexible_array(item) => (@type, items) = (item, :flexible_array)
     :pointer(_) => _ = @dereference()
     else => fail input.error_at(bracket, "only an array or a pointer can have an index")
   }
@@ -109,13 +108,14 @@ fn Path.add_index(edit self, symbols: Symbols, edit input: Scanner, bracket: Siz
   if input.peek() is not some('0'..='9' | '-') {
     source = parse_path(symbols, edit input)
     bits = source.type.integer_bits() else fail input.error_at(at, "an index has to be an integer")
-    @route.steps.push(:index(Index { route: source.route, bits, stride, count }))
+    @route.steps.push(:index(Index { route: source.route, bits, stride, within: items }))
     return
   }
 
   index = parse_number(edit input)
-  if count is some(size) and not 0 <= index < size {
-    fail input.error_at(at, "the index {index} is outside an array of {size}")
+  if not items.has(index) {
+    array = if items is :array(count) { "an array of {count}" } else { "a flexible array" }
+    fail input.error_at(at, "the index {index} is outside {array}")
   }
 
   @add_offset(i128(index) * stride)

@@ -86,6 +86,7 @@ test refusal {
   "jobs[0][0]"                   => "7: only an array or a pointer can have an index"
   "jobs[4]"                      => "5: the index 4 is outside an array of 4"
   "jobs[-1]"                     => "5: the index -1 is outside an array of 4"
+  "current->owner->name[-1]"     => "21: the index -1 is outside a flexible array"
   "jobs[current]"                => "5: an index has to be an integer"
   "jobs[]"                       => "5: expected a name"
   "jobs[01]"                     => "5: an index can't begin with 0"

@@ -13,8 +13,19 @@ pub type Offset = i128 where -(1 << 120) <= it <= 1 << 120
 // Each step leads from one address to the next.
 pub type Step = offset(Offset) | follow_pointer | index(Index)
 
-// An index that's read from memory, as in `jobs[running]`. Only an array has a `count`.
-pub data Index { route: Route, bits: Bits, stride: Size, count: Size? }
+// An index that's read from memory, as in `jobs[running]`.
+pub data Index { route: Route, bits: Bits, stride: Size, within: Items }
+
+// What's being indexed. A flexible array has a start but no known end, and a pointer has neither.
+pub type Items = array(Size) | flexible_array | pointer
+
+pub fn Items.has(self, index: i128) -> Bool {
+  match self {
+    :array(count) => 0 <= index < count
+    :flexible_array => 0 <= index
+    :pointer => true
+  }
+}
 
 pub data Route { start: u64, steps: List<Step> }
 
@@ -58,7 +69,7 @@ pub fn Route.follow(
         edit bytes = buffer[..index.bits.size()]
         load_link(machine, architecture, source, edit bytes, edit links)
         item = index.bits.decode(bytes, architecture.byte_order)
-        if index.count is some(count) and not 0 <= item < count { fail Missing.bad_index }
+        if not index.within.has(item) { fail Missing.bad_index }
         address = u64.of(address + item * index.stride) else fail Missing.unreadable
       }
     }

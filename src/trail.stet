@@ -68,7 +68,9 @@ pub spec fn index_trail(
   link = span_at(place, size, architecture) else return Trail { links: [], end: :lost(:unreadable) }
   if not memory.can_read(place, size) { return Trail { links: [link], end: :lost(:unreadable) } }
   item = index.bits.number_in(memory.bytes(place, size), architecture.byte_order)
-  is_outside = index.count is some(count) and not 0 <= item < count
+  is_outside =
+    (item < 0 and index.within is not :pointer) or (index.within is :array(count) and item >= count)
+
   Trail {
     links: [link],
     end: if is_outside { :lost(:bad_index) } else { end_at(address + item * index.stride) },
