@@ -102,6 +102,14 @@ test "a target that's too large to exist is refused" {
   expect parse(symbols, "*vast") fails BadPath { problem: "an array has more than 2^56 bytes", .. }
 }
 
+// This is C's `int (*grid)[columns]`, where `columns` isn't a constant.
+test "only the first of some rows of unknown length can be reached" {
+  var symbols = sample_symbols()
+  symbols.add_variable("grid", 0, :pointer(:flexible_array(:signed(4))))
+  expect parse(symbols, each("grid[2][1]", "grid[running][1]")) fails BadPath { at: 5, .. }
+  expect parse(symbols, "grid[0][1]").route == parse(symbols, "(*grid)[1]").route
+}
+
 test "a record that's all padding is refused" {
   var symbols = Symbols()
   symbols.add_record("Blank", 4, [])
