@@ -69,6 +69,15 @@ test "an index leads to its own item, and never out of an array" {
   }
 }
 
+test "two indexes never lead to the same place" (item: Type) {
+  type = each<Type>(:array(item, 3), :flexible_array(item), :pointer(item))
+  rest = each("", "[0]", "[0][0]")
+  first = end_of(type, "list[0]{rest}", 0)
+  for text in ["list[1]{rest}", "list[running]{rest}"] {
+    if end_of(type, text, 1) is some(second) { expect first != second }
+  }
+}
+
 fn refusal(text: Str) -> Text {
   symbols = sample_symbols()
   _ = parse(symbols, text) catch e { return "{e.at}: {e.problem}" }

@@ -14,7 +14,10 @@ pub type Offset = i128 where -(1 << 120) <= it <= 1 << 120
 pub type Step = offset(Offset) | follow_pointer | index(Index)
 
 // An index that's read from memory, as in `jobs[running]`.
-pub data Index { route: Route, bits: Bits, stride: Size, within: Items }
+pub data Index { route: Route, bits: Bits, stride: Stride, within: Items }
+
+// The bytes from one item to the next.
+pub type Stride = Size where it > 0
 
 // What's being indexed. A flexible array has a start but no known end, and a pointer has neither.
 pub type Items = array(Size) | flexible_array | pointer
