@@ -30,5 +30,6 @@
 - A record or an array is read whole, so it's unreadable if any of its bytes are, even padding.
 - The machine's watches are set only when they differ from the ones that it has.
 - A negative index is outside any array, even a flexible one. Only a pointer can have one.
+- Items with no size, such as the rows of a pointer to a flexible array, can only have the index 0.
 - A decimal index can't begin with 0, since C would read it as octal.
 - `*`, parentheses and brackets can be nested about 250 deep.

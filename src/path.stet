@@ -4,7 +4,7 @@
 //     primary = name | "(" path ")"
 
 import scan { ParseError, Scanner }
-import ./route { Index, Items, Offset, Route }
+import ./route { Index, Items, Offset, Route, Stride }
 import ./symbols { Symbols }
 import ./types { Type }
 
@@ -103,11 +103,12 @@ fn Path.add_index(edit self, symbols: Symbols, edit input: Scanner, bracket: Siz
     else => fail input.error_at(bracket, "only an array or a pointer can have an index")
   }
 
-  stride = symbols.size_of(@type)
+  item_size = symbols.size_of(@type)
   at = next_offset(edit input)
   if input.peek() is not some('0'..='9' | '-') {
     source = parse_path(symbols, edit input)
     bits = source.type.integer_bits() else fail input.error_at(at, "an index has to be an integer")
+    stride = stride_of(item_size, input, at)
     @route.steps.push(:index(Index { route: source.route, bits, stride, within: items }))
     return
   }
@@ -118,7 +119,13 @@ fn Path.add_index(edit self, symbols: Symbols, edit input: Scanner, bracket: Siz
     fail input.error_at(at, "the index {index} is outside {array}")
   }
 
-  @add_offset(i128(index) * stride)
+  if index != 0 { @add_offset(i128(index) * stride_of(item_size, input, at)) }
+}
+
+// If the items are flexible arrays, there's no telling where any but the first begins.
+fn stride_of(item_size: Size, input: Scanner, at: Size) -> Stride {
+  Stride.of(item_size)
+    else fail input.error_at(at, "the items have no size, so the index has to be 0")
 }
 
 fn Path.add_offset(edit self, bytes: Offset) {
