@@ -76,6 +76,16 @@ test "a huge array is refused without being read" {
   expect session.watch("all") fails NoRoom { needed: 0xa_0000_0000_0000, slots: 4 }
 }
 
+test "a huge record is refused even if only one field of it is described" {
+  var session = Session(4)
+  session.symbols.add_record("Arena", 1 << 45, [
+    Field { name: "used", offset: 0, type: :signed(8) },
+  ])
+  session.symbols.add_variable("arena", heap, :record("Arena"))
+  expect session.watch("arena") fails _
+  expect session.watch("arena.used") == 1
+}
+
 test "a path that moves out of reach reports its change, and is then suspended" {
   var session = Session(4)
   status = session.watch("current->owner->status")
