@@ -86,6 +86,19 @@ test "a huge record is refused even if only one field of it is described" {
   expect session.watch("arena.used") == 1
 }
 
+test "a target that no memory could hold is refused, whatever its shape and the limits" {
+  size = 1 << each(45..=56)
+  limits = Limits { slots: each(4, 1 << 20), max_size: each(u64(8), 1 << 31, 1 << 63) }
+  var symbols = Symbols(), machine = Simulator(limits, 0, 8), watcher = Watcher(limits)
+  symbols.add_record("Sparse", size / 8, [Field { name: "byte", offset: 0, type: :unsigned(1) }])
+  item = each<Type>(:record("Sparse"), :unsigned(1))
+  symbols.add_variable("vast", 0, :pointer(:array(item, size / symbols.size_of(item))))
+  _ = machine.write(0, pointer(each(0, 8)))
+
+  expect watcher.watch(edit machine, symbols, "*vast") fails _
+  expect machine.watches.is_empty()
+}
+
 test "a path that moves out of reach reports its change, and is then suspended" {
   var session = Session(4)
   status = session.watch("current->owner->status")
