@@ -6,6 +6,9 @@
   older request comes first. A path that doesn't fit is suspended until the debugger resumes it.
 - **What are "needless traps"?** Nothing says how often a byte is written, so each counts the same:
   the watches cover as few bytes as they can.
+- **How large may a target be?** SPEC.md sets no limit, but a watcher keeps copies of each target, and
+  running out of memory ends the debugger. Here one of more than 64 MiB is refused, unless the
+  debugger passes a larger `max_target_size`.
 
 ## Rules that must always hold
 1. I never miss a change. If an active path's value changes, even because a pointer was redirected,
@@ -13,7 +16,8 @@
 2. I'm never stopped for nothing. A write to a neighboring field or to padding, or one that leaves
    the value as it was, gives no report.
 3. I'm never left believing that a path is watched when it isn't. A path that the watches can't cover
-   is refused or suspended in that same call, and only if no choice of watches would cover it.
+   is refused or suspended in that same call, and only if no choice of watches would cover it, or its
+   target is over the size limit.
 4. The machine is never asked for more watches than it has, or for one that's misaligned or of a
    size that it lacks.
 5. No other choice of watches would cover my paths with fewer needless bytes.

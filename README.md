@@ -38,7 +38,7 @@ demo/main.stet is a longer session, in which watches are merged and run out. Bui
 ## The watcher
 | Call | What it does |
 |-|-|
-| `watch(edit machine, symbols, path)` | Starts to watch a path, and returns its id. Fails with `BadPath` or `NoRoom`. |
+| `watch(edit machine, symbols, path)` | Starts to watch a path, and returns its id. Fails with `BadPath`, `NoRoom` or `TooLarge`. |
 | `after_write(edit machine, address, size)` | Call it after each write that traps. It moves the watches and returns reports. If there are none, let the program go on. |
 | `refresh(edit machine)` | The same, for when you don't know what was written, or memory was mapped, unmapped or changed without a trap. |
 | `resume(edit machine, id)` | Watches a suspended path again, and returns any change that it missed. Fails with `NoRoom` or `UnknownPath`. |
@@ -56,6 +56,9 @@ pointer. An index is a number or another path, as in `jobs[running].owner`, whic
 
 **Types** are integers, bit fields, floats, pointers, arrays, flexible arrays, and records, whose
 fields may overlap as in a union (src/types.stet). Variables stay at one address.
+
+**A target** can have up to 64 MiB, padding included, since the watcher keeps copies of it. To change
+that, write `Watcher(limits, max_target_size: 1 << 30)`.
 
 **Your own machine** needs the two methods of the trait `Machine`, `load` and `set_watches`
 (src/machine.stet). `Limits` says how many watches it has, and their smallest and largest sizes. Sizes
@@ -85,7 +88,8 @@ an 8 MiB array of padded records being watched, a report takes 1.5 ms and a move
 - **An active path is always covered.** One that stops being active is reported in that same call.
   Only a path that has moved is suspended, and only if no choice of watches would cover it along with
   the active ones. `watch` and `resume` fail with `NoRoom` only for that reason, or because the target
-  has more data than all the watches could cover. If they fail, nothing changes.
+  has more data than all the watches could cover. `watch` fails with `TooLarge` only for a target
+  that's over the limit, and never accepts one. If they fail, nothing changes.
 - **The watches suit the machine** in number, size and alignment. No load is empty or runs past the
   last address.
 - **Nothing in memory makes it panic.** That covers all of `after_write`, `refresh`, `resume`,
@@ -97,7 +101,7 @@ told, are said plainly in src/trail.stet, src/sight.stet and src/watcher_terms.s
 
 **Where the proofs stop:**
 - They start from a parsed path and the bits of its target that aren't padding. Parsing the path,
-  working out those bits and counting a target's data are only tested.
+  working out those bits and counting a target's size and data are only tested.
 - They take it that the machine loads what's in memory, keeps the watches that it's given, and traps
   on a write that overlaps one. That's proved of `Simulator`, and nothing checks it of yours. The
   machine also has to have the `Limits` that the watcher was given, or `Simulator` panics.
@@ -106,8 +110,7 @@ told, are said plainly in src/trail.stet, src/sight.stet and src/watcher_terms.s
   just the bytes that it stores, unless some are a target's padding.
 - What the machine is asked is proved where it's called, in `load_within` and `place_watches`. Only
   the tests would catch a bad call that was added elsewhere.
-- Running out of memory or stack isn't covered. A target takes memory for all of its bytes, even
-  padding, and only its data counts toward the limit above.
+- Running out of memory or stack isn't covered.
 
 **Checked on every call** of `watch`: that the target has some data, and a size that suits its type.
 

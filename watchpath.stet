@@ -47,6 +47,7 @@ pub type Watcher = watcher.Watcher
 pub type PathId = watcher.PathId
 pub type BadPath = path.BadPath
 pub type NoRoom = watcher.NoRoom
+pub type TooLarge = watcher.TooLarge
 pub type UnknownPath = watcher.UnknownPath
 pub type Report = watcher.Report
 pub type Change = watcher.Change

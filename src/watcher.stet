@@ -25,6 +25,15 @@ NoRoom is Shown {
   }
 }
 
+// A target has more bytes, padding included, than the watcher's `max_target_size`.
+pub data TooLarge { size: Size, limit: Size }
+
+TooLarge is Shown {
+  fn text(self) -> Text {
+    "it has {@size} bytes, and the watcher's max_target_size is {@limit}"
+  }
+}
+
 pub data UnknownPath { id: PathId }
 
 UnknownPath is Shown {
@@ -63,6 +72,7 @@ pub type Watcher {
   last_id: PathId,
   // The top of the debugged program's memory.
   last_address: u64,
+  max_target_size: Size,
   // The bytes that the active paths depend on.
   needs: List<Span>,
   // What the machine was last told to watch.
@@ -81,13 +91,17 @@ pub type Watcher {
     and @last_id >= 0
     and every entry in @entries { 1 <= entry.id <= @last_id }
 
-pub fn Watcher.new(limits: Limits) -> Watcher {
+// A watcher keeps copies of each target, and running out of memory would end the debugger. So it
+// refuses a target of more than `max_target_size` bytes.
+pub fn Watcher.new(limits: Limits, max_target_size: Size = 64 << 20) -> Watcher {
   claim result.entries.is_empty() and result.watches.is_empty() and result.planner.limits == limits
+  claim result.max_target_size == max_target_size
 
   Watcher {
     entries: [],
     last_id: 0,
     last_address: u64.max_value(),
+    max_target_size,
     needs: [],
     watches: [],
     planner: Planner(limits),
@@ -100,7 +114,7 @@ const undescribed = "parse only accepts a path whose type is fully described"
 // Starts to watch a path, such as "current->owner->status". It needn't have a value yet. A failure
 // changes nothing.
 pub fn Watcher.watch(edit self, edit machine: any Machine, symbols: Symbols, text: Str) -> PathId
-    fails BadPath | NoRoom {
+    fails BadPath | NoRoom | TooLarge {
   spec memory = memory_of(old machine)
 
   claim keeps_machine(old machine, old @watches, machine, @watches)
@@ -111,15 +125,20 @@ pub fn Watcher.watch(edit self, edit machine: any Machine, symbols: Symbols, tex
   claim (fails BadPath(_)) == (parse(symbols, text) fails _)
   claim if succeeds { @adds_path(old self, result, text) }
 
-  // The new path is the one that was asked for, and it's refused only if it can't be covered.
+  // The new path is the one that was asked for, and it's refused only if it can't be covered or
+  // is too large.
   claim if parse(symbols, text) returns parsed
+      and symbols.size_of(parsed.type) returns target_size
       and symbols.mask(parsed.type) returns bits
       and symbols.least_data(parsed.type) returns least_size {
     subject = Subject { path: parsed, architecture: symbols.architecture, mask: bits }
     if succeeds {
       @entries.last() is some(entry)
         and entry.tracker.subject == subject
+        and target_size <= @max_target_size
         and (not is_modeled(machine) or entry.tracker.is_current(memory))
+    } else if fails TooLarge(_) {
+      target_size > @max_target_size
     } else {
       least_size > @planner.limits.slots * @planner.limits.max_size
         or not is_modeled(machine)
@@ -129,11 +148,13 @@ pub fn Watcher.watch(edit self, edit machine: any Machine, symbols: Symbols, tex
 
   path = parse(symbols, text)
 
-  // A value that could never be covered is refused before any memory is set aside for it.
+  // A value that could never be covered or kept is refused before any memory is set aside for it.
   limits = @planner.limits
   least_data = symbols.least_data(path.type) catch _ { panic(undescribed) }
   least = u64(least_data).ceil_div(limits.max_size)
   if least > limits.slots { fail NoRoom { needed: least, slots: limits.slots } }
+  size = symbols.size_of(path.type) catch _ { panic(undescribed) }
+  if size > @max_target_size { fail TooLarge { size, limit: @max_target_size } }
 
   mask = symbols.mask(path.type) catch _ { panic(undescribed) }
   tracker = Tracker(machine, symbols.architecture, path, mask)

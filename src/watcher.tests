@@ -82,8 +82,19 @@ test "a huge record is refused even if only one field of it is described" {
     Field { name: "used", offset: 0, type: :signed(8) },
   ])
   session.symbols.add_variable("arena", heap, :record("Arena"))
-  expect session.watch("arena") fails _
+  expect session.watch("arena") fails TooLarge { size: 0x2000_0000_0000, limit: 0x400_0000 }
   expect session.watch("arena.used") == 1
+}
+
+test "a debugger can choose the largest target, whose padding counts" {
+  var machine = sample_machine(), symbols = sample_symbols()
+  var watcher = Watcher(machine.limits, max_target_size: 24)
+  expect watcher.watch(edit machine, symbols, "jobs[0]") == 1
+
+  watcher = Watcher(machine.limits, max_target_size: 23)
+  expect watcher.watch(edit machine, symbols, "jobs[0]") fails TooLarge { size: 24, limit: 23 }
+  expect "{TooLarge { size: 24, limit: 23 }}"
+    == "it has 24 bytes, and the watcher's max_target_size is 23"
 }
 
 test "a target that no memory could hold is refused, whatever its shape and the limits" {
