@@ -21,6 +21,18 @@ test "a vast array of empty items adds nothing to a mask" {
   expect symbols.mask(:record("A")) == [0, 0xff]
 }
 
+// The state of a coroutine is like this, when it awaits the next one down in three places.
+test "unions nested twenty deep get their mask at once" {
+  var symbols = Symbols()
+  symbols.add_record("State0", 2, [field_at("byte", 0, :unsigned(1))])
+  for depth in 1..=20 {
+    cases = List.filled_by(3, at => field_at("case{at}", 0, :record("State{depth - 1}")))
+    symbols.add_record("State{depth}", 2, cases)
+  }
+
+  expect symbols.mask(:record("State20")) == [0xff, 0]
+}
+
 test "a record can point to itself, but can't hold itself" {
   var symbols = Symbols(Architecture { pointer_size: 4 })
   expect symbols.add_record("Node", 4, [
