@@ -1,3 +1,4 @@
+import random
 import ./types { Bits }
 
 fn field_at(name: Str, offset: Size, take type: Type) -> Field { Field { name, offset, type } }
@@ -31,6 +32,31 @@ test "unions nested twenty deep get their mask at once" {
   }
 
   expect symbols.mask(:record("State20")) == [0xff, 0]
+}
+
+// Each record holds one bit of its own, and three of the last few records, plain or in arrays.
+test "records that share their parts in any way get the right mask in good time" (seed: u64) {
+  var rng = random.new(seed), symbols = Symbols(), masks = List<List<u8>>()
+  for depth in 0..50 {
+    size = 4 * depth + 1
+    (offset, skip) = (rng.below(size), rng.below(8))
+    var fields: List<Field> = [field_at("bit", offset, :bit_field(Bits { skip, width: 1 }))]
+    var mask = List.filled_by(size, at => if at == offset { u8(1) << skip } else { 0 })
+    for member in 0..min(depth, 3) {
+      inner = depth - 1 - rng.below(min(depth, 3))
+      start = rng.below(5)
+      type: Type = :record("R{inner}")
+      fields.push(
+        field_at("m{member}", start, if rng.below(2) == 0 { type } else { :array(type, 1) })
+      )
+      for at, bits in masks[inner] { mask[start + at] |= bits }
+    }
+
+    symbols.add_record("R{depth}", size, fields)
+    masks.push(mask)
+  }
+
+  expect symbols.mask(:record("R49")) == masks[49]
 }
 
 test "a record can point to itself, but can't hold itself" {
