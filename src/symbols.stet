@@ -110,18 +110,29 @@ internal fn Symbols.least_data(self, type: Type) -> Size fails SymbolError {
 }
 
 // For each of a type's bytes, the bits that aren't padding.
-// allow(may-not-terminate): a record can only hold those that were described before it.
 internal fn Symbols.mask(self, type: Type) -> List<u8> fails SymbolError {
+  var known = Map<Text, List<u8>>()
+  @mask_using(type, edit known)
+}
+
+// `known` has the records' masks so far. Nested unions can reach one record in billions of ways.
+// allow(may-not-terminate): a record can only hold those that were described before it.
+fn Symbols.mask_using(self, type: Type, edit known: Map<Text, List<u8>>) -> List<u8>
+    fails SymbolError {
   match type {
     :bit_field(bits) => bits.mask(@architecture.byte_order)
-    :array(item, count) => if @size_of(type) == 0 { [] } else { @mask(item).repeat(count) }
+    :array(item, count) => {
+      if @size_of(type) == 0 { [] } else { @mask_using(item, edit known).repeat(count) }
+    }
     :record(name) => {
+      if known.get(name) is some(mask) { return mask }
       record = @record(name)
       var mask = List.filled(record.size, u8(0))
       for _, field in record.fields {
-        for at, bits in @mask(field.type) { mask[field.offset + at] |= bits }
+        for at, bits in @mask_using(field.type, edit known) { mask[field.offset + at] |= bits }
       }
 
+      known[name] = mask
       mask
     }
     else => List.filled(@size_of(type), u8(0xff))
