@@ -288,6 +288,20 @@ test "a target that could never be covered is refused even while it's missing" {
   expect session.watch("*spills") fails NoRoom { needed: 5, slots: 4 }
 }
 
+test "a union that could never be covered is refused while it's missing too" {
+  var session = Session(2)
+  half: Type = :array(:unsigned(8), 2)
+  session.symbols.add_record("Low", 32, [Field { name: "words", offset: 0, type: half }])
+  session.symbols.add_record("High", 32, [Field { name: "words", offset: 16, type: half }])
+  session.symbols.add_record("Either", 32, [
+    Field { name: "low", offset: 0, type: :record("Low") },
+    Field { name: "high", offset: 0, type: :record("High") },
+  ])
+
+  session.symbols.add_variable("either", heap, :pointer(:record("Either")))
+  expect session.watch("*either") fails NoRoom { needed: 4, slots: 2 }
+}
+
 test "the machine's watches are only set when they differ" {
   var session = Session(4)
   _ = session.watch("current->owner->id")
