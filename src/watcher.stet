@@ -132,15 +132,18 @@ pub fn Watcher.watch(edit self, edit machine: any Machine, symbols: Symbols, tex
       and symbols.mask(parsed.type) returns bits
       and symbols.least_data(parsed.type) returns least_size {
     subject = Subject { path: parsed, architecture: symbols.architecture, mask: bits }
+    data_size = bits.count(byte => byte != 0)
+    most_covered = @planner.limits.slots * @planner.limits.max_size
     if succeeds {
       @entries.last() is some(entry)
         and entry.tracker.subject == subject
         and target_size <= @max_target_size
+        and data_size <= most_covered
         and (not is_modeled(machine) or entry.tracker.is_current(memory))
     } else if fails TooLarge(_) {
       target_size > @max_target_size
     } else {
-      least_size > @planner.limits.slots * @planner.limits.max_size
+      least_size > most_covered
         or not is_modeled(machine)
         or has_no_room(@needs, subject, subject.sight_in(memory), @planner.limits)
     }
