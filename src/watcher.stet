@@ -143,7 +143,7 @@ pub fn Watcher.watch(edit self, edit machine: any Machine, symbols: Symbols, tex
     } else if fails TooLarge(_) {
       target_size > @max_target_size
     } else {
-      least_size > most_covered
+      max(least_size, data_size) > most_covered
         or not is_modeled(machine)
         or has_no_room(@needs, subject, subject.sight_in(memory), @planner.limits)
     }
@@ -154,12 +154,14 @@ pub fn Watcher.watch(edit self, edit machine: any Machine, symbols: Symbols, tex
   // A value that could never be covered or kept is refused before any memory is set aside for it.
   limits = @planner.limits
   least_data = symbols.least_data(path.type) catch _ { panic(undescribed) }
-  least = u64(least_data).ceil_div(limits.max_size)
-  if least > limits.slots { fail NoRoom { needed: least, slots: limits.slots } }
+  refuse_excess(least_data, limits)
   size = symbols.size_of(path.type) catch _ { panic(undescribed) }
   if size > @max_target_size { fail TooLarge { size, limit: @max_target_size } }
 
+  // A union may have more data than that quick count found.
   mask = symbols.mask(path.type) catch _ { panic(undescribed) }
+  refuse_excess(mask.count(bits => bits != 0), limits)
+
   tracker = Tracker(machine, symbols.architecture, path, mask)
   @needs = needs_with(@needs, tracker, limits)
   @last_address = min(@last_address, symbols.architecture.last_address())
@@ -167,6 +169,14 @@ pub fn Watcher.watch(edit self, edit machine: any Machine, symbols: Symbols, tex
   @entries.push(Entry { id: @last_id, text, tracker, state: :active })
   place_watches(edit machine, edit @planner, @needs, edit @watches, edit @new_watches)
   @last_id
+}
+
+// Fails if all of the watches together couldn't cover this many bytes.
+fn refuse_excess(data_size: Size, limits: Limits) fails NoRoom {
+  claim fails == (data_size > limits.slots * limits.max_size)
+
+  needed = u64(data_size).ceil_div(limits.max_size)
+  if needed > limits.slots { fail NoRoom { needed, slots: limits.slots } }
 }
 
 // Forgets a path, and frees the watches that only it needed. Returns false if there's no such path.
