@@ -66,6 +66,6 @@ test "floats are compared by their bits" {
   expect rig.write(heap + 14, [0xff, 0x7f]) == "same"
 
   rig = Rig("current->share")
-  expect rig.write(jobs + 3, [0x80]) != "same"
-  expect rig.write(jobs, F32(0.25).bits().le_bytes()).ends_with("0 to 0.25")
+  expect rig.write(jobs + 3, [0x80]) == "0 to -0"
+  expect rig.write(jobs, F32(0.25).bits().le_bytes()) == "-0 to 0.25"
 }
