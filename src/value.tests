@@ -20,3 +20,10 @@ test "a record or an array is given as it lies in memory" {
   type = each<Type>(:record("Pair"), :array(:unsigned(1), 2))
   expect decode(type, [1, 2], each(ByteOrder.all)) == :bytes([1, 2])
 }
+
+test "a float prints as a number that reads back with the same bits" (number: F64) {
+  for signed in [number, -number] {
+    if not signed.is_finite() { continue }
+    expect "{Value.float(signed)}".to_float()?.bits() == signed.bits()
+  }
+}
