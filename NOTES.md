@@ -28,7 +28,8 @@
 - A path whose target has more data than all the watches together could cover is refused, even while a
   null pointer leaves it with no target.
 - A path that has no value before a write and none after it hasn't changed, even if the reason has.
-- Floats are compared by their bits: the same NaN is no change, and 0 to -0 is one.
+- Floats are compared by their bits: the same NaN is no change, and 0 to -0 is one. So is one NaN to
+  another, though both print as NaN.
 - A place that can't be read is still watched, in case a write is what maps it in. Its padding and
   its neighbors aren't, so if a write to just those makes it readable, that takes a `refresh` to find.
 - A record or an array is read whole, so it's unreadable if any of its bytes are, even padding.

@@ -16,6 +16,8 @@ Value is Shown {
     match self {
       :unsigned(number) => "{number}"
       :signed(number) => "{number}"
+      // Stet prints -0 as 0, which would make a change between them look like none.
+      :float(number) if number.bits() == 1 << 63 => "-0"
       :float(number) => "{number}"
       :pointer(address) => "0x{address.hex(1)}"
       :bytes(bytes) => "bytes {codec.hex(bytes)}"
