@@ -185,6 +185,18 @@ test "an empty stack has no top item, even if its array is flexible" {
   expect session.write(heap + 1, [9]) == "no trap"
 }
 
+test "a field at address 0 is watched even if its record begins before that" {
+  var machine = Simulator(Limits { slots: 3, max_size: 8 }, 0, 32), symbols = Symbols()
+  symbols.add_record("Node", 14, [Field { name: "count", offset: 2, type: :unsigned(2) }])
+  symbols.add_variable("head", 8, :pointer(:record("Node")))
+  symbols.add_variable("pick", 16, :signed(1))
+  _ = machine.write(8, pointer(376))
+  _ = machine.write(16, [u8.wrap(-27)])
+  var watcher = Watcher(machine.limits)
+  id = watcher.watch(edit machine, symbols, "head[pick].count")
+  expect watcher.value(id) == :unsigned(0) and machine.write(0, [1])
+}
+
 test "a write that wraps around the top of memory is noticed at the bottom" {
   architecture = Architecture { pointer_size: each(2, 8) }
   var machine = Simulator(Limits { slots: 1, max_size: 1 }, 0, 1), symbols = Symbols(architecture)
