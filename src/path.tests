@@ -69,6 +69,16 @@ test "an index leads to its own item, and never out of an array" {
   }
 }
 
+test "only where a path ends has to be an address, and not each sum on the way" {
+  (row, column) = (each(-2..=1), each(0..=4))
+  columns = Int(heap) + each(-2..=2)
+  type: Type = :pointer(:array(:unsigned(1), columns))
+  end = u64.of(i128(heap) + row * columns + column)
+  expect end_of(type, "list[{row}][{column}]", 0) == end
+  expect end_of(type, "list[running][{column}]", i8(row)) == end
+  expect end_of(type, "list[{row}][running]", i8(column)) == end
+}
+
 test "two indexes never lead to the same place" (item: Type) {
   type = each<Type>(:array(item, 3), :flexible_array(item), :pointer(item))
   rest = each("", "[0]", "[0][0]")
