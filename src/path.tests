@@ -1,5 +1,12 @@
 import ./sample { current, heap, jobs, pointer, running, sample_machine, sample_symbols }
+import ./route { Missing, place }
+import ./simulator { Simulator }
 import ./spans { Span }
+import ./types { Architecture }
+
+fn address_of(route: Route, machine: Simulator, edit links: List<Span>) -> u64 fails Missing {
+  place(Architecture {}, route.follow(machine, Architecture {}, edit links), 1).first
+}
 
 // Where a path leads, and through which links. Job 1 is current, and it alone has an owner,
 // whose id is 3. `running` is -1.
@@ -14,7 +21,7 @@ fn followed(text: Str) -> Text {
   _ = machine.write(heap, [3])
 
   route = parse(symbols, text).route
-  end = route.follow(machine, symbols.architecture, edit links).hex(1) catch e { e.name }
+  end = address_of(route, machine, edit links).hex(1) catch e { e.name }
   "{end} by [{links.map(link => link.first.hex(1)).join(" ")}]"
 }
 
@@ -51,7 +58,7 @@ fn end_of(take type: Type, text: Str, index: i8) -> u64? {
   _ = machine.write(heap, pointer(heap))
   _ = machine.write(running, [u8.wrap(index)])
   parsed = parse(symbols, text) catch _ { return none }
-  parsed.route.follow(machine, symbols.architecture, edit links) catch _ { none }
+  address_of(parsed.route, machine, edit links) catch _ { none }
 }
 
 test "an index leads to its own item, and never out of an array" {

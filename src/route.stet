@@ -35,14 +35,16 @@ pub data Route { start: u64, steps: List<Step> }
 // Why a path has no value.
 pub type Missing = null_pointer | bad_index | unreadable
 
-// Returns the address that a route leads to. Whether or not it gets there, it adds each place that
-// it tried to read to `links`, since only a write to one of those can change the outcome.
+// Returns how far from address 0 a route leads. That may be outside memory, where a later step can
+// lead back in, so it's left to `place` to say what's an address. Whether or not it gets there, it
+// adds each place that it tried to read to `links`, since only a write to one of those can change
+// the outcome.
 pub fn Route.follow(
   self,
   machine: any Machine,
   architecture: Architecture,
   edit links: List<Span>,
-) -> u64 fails Missing {
+) -> Offset fails Missing {
   spec memory = memory_of(machine)
   spec trail = trail_of(self, architecture, memory)
 
@@ -51,7 +53,7 @@ pub fn Route.follow(
   claim if is_modeled(machine) and succeeds { trail.end == :reached(result) }
   claim if is_modeled(machine) and fails reason { trail.end == :lost(reason) }
 
-  var address = @start, buffer = [u8(0); 9]
+  var address: Offset = @start, buffer = [u8(0); 9]
   for at, step in @steps {
     spec rest = trail_from(@steps, at, address, architecture, memory)
 
@@ -60,7 +62,7 @@ pub fn Route.follow(
     }
 
     match step {
-      :offset(bytes) => address = u64.of(address + bytes) else fail Missing.unreadable
+      :offset(bytes) => address = Offset.of(address + bytes) else fail Missing.unreadable
       :follow_pointer => {
         edit bytes = buffer[..architecture.pointer_size]
         load_link(machine, architecture, address, edit bytes, edit links)
@@ -73,7 +75,7 @@ pub fn Route.follow(
         load_link(machine, architecture, source, edit bytes, edit links)
         item = index.bits.decode(bytes, architecture.byte_order)
         if not index.within.has(item) { fail Missing.bad_index }
-        address = u64.of(address + item * index.stride) else fail Missing.unreadable
+        address = Offset.of(address + item * index.stride) else fail Missing.unreadable
       }
     }
   }
@@ -84,26 +86,27 @@ pub fn Route.follow(
 fn load_link(
   machine: any Machine,
   architecture: Architecture,
-  address: u64,
+  address: Offset,
   edit bytes: [u8],
   edit links: List<Span>,
 ) fails Missing {
   require bytes.size > 0
 
-  links.push(place(architecture, address, bytes.size))
-  if not load_within(machine, architecture, address, edit bytes) { fail :unreadable }
+  link = place(architecture, address, bytes.size)
+  links.push(link)
+  if not load_within(machine, architecture, link.first, edit bytes) { fail :unreadable }
 }
 
 // The span of an object, which has to lie within the machine's addresses.
-pub fn place(architecture: Architecture, address: u64, size: Size) -> Span fails Missing {
+pub fn place(architecture: Architecture, address: Offset, size: Size) -> Span fails Missing {
   require size > 0
-  claim fails == (address + size - 1 > architecture.last_address())
+  claim fails == (address < 0 or address + size - 1 > architecture.last_address())
   claim if fails reason { reason == :unreadable }
   claim if succeeds {
     result.first == address and result.last == address + size - 1
   }
 
-  span = Span.of(address, size) else fail :unreadable
-  if span.last > architecture.last_address() { fail :unreadable }
-  span
+  last = address + size - 1
+  if address < 0 or last > architecture.last_address() { fail :unreadable }
+  Span { first: u64(address), last: u64(last) }
 }

@@ -1,11 +1,11 @@
 // Where a route leads in a given memory, said plainly. Claims compare `Route.follow` with this.
 
 import ./memory { Memory }
-import ./route { Index, Missing, Route, Step }
+import ./route { Index, Missing, Offset, Route, Step }
 import ./spans { Span }
 import ./types { Architecture, number_in }
 
-pub spec type End = reached(u64) | lost(Missing)
+pub spec type End = reached(Offset) | lost(Missing)
 
 // `links` are the places that were read or tried on the way, in order.
 pub spec data Trail { links: List<Span>, end: End }
@@ -18,7 +18,7 @@ pub spec fn trail_of(route: Route, architecture: Architecture, memory: Memory) -
 pub spec fn trail_from(
   steps: [Step],
   at: Int,
-  address: u64,
+  address: Offset,
   architecture: Architecture,
   memory: Memory,
 ) -> Trail {
@@ -31,7 +31,7 @@ pub spec fn trail_from(
 
 pub spec fn trail_of_step(
   step: Step,
-  address: u64,
+  address: Offset,
   architecture: Architecture,
   memory: Memory,
 ) -> Trail {
@@ -47,7 +47,7 @@ pub spec fn trail_of_step(
   }
 }
 
-pub spec fn pointer_trail(address: u64, architecture: Architecture, memory: Memory) -> Trail {
+pub spec fn pointer_trail(address: Offset, architecture: Architecture, memory: Memory) -> Trail {
   size = architecture.pointer_size
   link = span_at(address, size, architecture)
     else return Trail { links: [], end: :lost(:unreadable) }
@@ -59,8 +59,8 @@ pub spec fn pointer_trail(address: u64, architecture: Architecture, memory: Memo
 // The step to an item of the array at `address`, whose index is stored at `place`.
 pub spec fn index_trail(
   index: Index,
-  place: u64,
-  address: u64,
+  place: Offset,
+  address: Offset,
   architecture: Architecture,
   memory: Memory,
 ) -> Trail {
@@ -78,14 +78,14 @@ pub spec fn index_trail(
 }
 
 spec fn end_at(address: Int) -> End {
-  if 0 <= address <= u64.max_value() { :reached(u64(address)) } else { :lost(:unreadable) }
+  if -(1 << 120) <= address <= 1 << 120 { :reached(address) } else { :lost(:unreadable) }
 }
 
 // An object's span, if it lies within the machine's addresses.
-pub spec fn span_at(address: u64, size: Int, architecture: Architecture) -> Span? {
+pub spec fn span_at(address: Offset, size: Int, architecture: Architecture) -> Span? {
   last = address + size - 1
-  if address <= last <= architecture.last_address() {
-    Span { first: address, last: u64(last) }
+  if 0 <= address <= last <= architecture.last_address() {
+    Span { first: u64(address), last: u64(last) }
   } else {
     none
   }
@@ -95,7 +95,7 @@ pub spec fn span_at(address: u64, size: Int, architecture: Architecture) -> Span
 pub proof fn only_links_matter(
   steps: [Step],
   at: Int,
-  address: u64,
+  address: Offset,
   architecture: Architecture,
   before: Memory,
   after: Memory,
@@ -115,7 +115,7 @@ pub proof fn only_links_matter(
 
 proof fn only_links_matter_to_step(
   step: Step,
-  address: u64,
+  address: Offset,
   architecture: Architecture,
   before: Memory,
   after: Memory,
