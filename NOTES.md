@@ -9,6 +9,14 @@
 - **How large may a target be?** SPEC.md sets no limit, but a watcher keeps copies of each target, and
   running out of memory ends the debugger. Here one of more than 64 MiB is refused, unless the
   debugger passes a larger `max_target_size`.
+- **Should padding that can't be read hide a record?** Here it does. The record is `<unreadable>`, and
+  changes to its fields aren't reported until all of it can be read. Reading only the fields would
+  report them, at the cost of a load for each run of data.
+- **Should addresses wrap around?** Here an index that leads below 0 or past the last address gives
+  `<unreadable>`. A 32-bit program that uses `p[i]` with an unsigned `i` of 0xffffffff really reaches
+  `p[-1]`, which isn't watched.
+- **Should a path be refused if it will need too many watches once its pointers are set?** Here it's
+  accepted while it fits, unless its target alone has too much data, and is suspended when it doesn't.
 
 ## Rules that must always hold
 1. I never miss a change. If an active path's value changes, even because a pointer was redirected,

@@ -53,6 +53,7 @@ change. Being redirected to an equal value isn't.
 
 **Paths** are written as in C, with `.`, `->`, `*`, parentheses and `[]`. A dot also looks through a
 pointer. An index is a number or another path, as in `jobs[running].owner`, which is then watched too.
+Unlike in C, an array doesn't stand for a pointer, so write `jobs[0]` and not `*jobs`.
 
 **Types** are integers, bit fields, floats, pointers, arrays, flexible arrays, and records, whose
 fields may overlap as in a union (src/types.stet). Variables stay at one address.
@@ -75,8 +76,10 @@ These are from bench/main.stet, on one core, and include the simulated write.
 | a watched field | 80 ns | 160 ns | 6 µs |
 | a pointer along a path | 300 ns | 4 µs | 240 µs |
 
-A path holds two or three times its target's size in memory, and a report copies both values. With
-an 8 MiB array of padded records being watched, a report takes 1.5 ms and a move about 20 ms.
+A path holds twice its target's size in memory, and a report copies both values. Padding adds to that,
+the more so the finer it is and the more watches there are. An 8 MiB array of padded 8-byte records
+takes about 60 MiB on 16 watches, and 290 MiB on 32. With 2-byte records, it's 160 MiB and 1 GiB. With
+the first of those being watched, a report takes 1.5 ms and a move about 20 ms.
 
 ## What's proved and what's tested
 **Proved,** for every path, memory and set of limits:
@@ -101,7 +104,8 @@ told, are said plainly in src/trail.stet, src/sight.stet and src/watcher_terms.s
 
 **Where the proofs stop:**
 - They start from a parsed path and the bits of its target that aren't padding. Parsing the path,
-  working out those bits and counting a target's size and data are only tested.
+  which finds its fields' offsets and its arrays' bounds, is only tested. So are working out those
+  bits and counting a target's size and data.
 - They take it that the machine loads what's in memory, keeps the watches that it's given, and traps
   on a write that overlaps one. That's proved of `Simulator`, and nothing checks it of yours. The
   machine also has to have the `Limits` that the watcher was given, or `Simulator` panics.
