@@ -12,7 +12,7 @@
 - **Should padding that can't be read hide a record?** Here it does. The record is `<unreadable>`, and
   changes to its fields aren't reported until all of it can be read. Reading only the fields would
   report them, at the cost of a load for each run of data.
-- **Should addresses wrap around?** Here an index that leads below 0 or past the last address gives
+- **Should addresses wrap around?** Here a place that lies below 0 or past the last address is
   `<unreadable>`. A 32-bit program that uses `p[i]` with an unsigned `i` of 0xffffffff really reaches
   `p[-1]`, which isn't watched.
 - **Should a path be refused if it will need too many watches once its pointers are set?** Here it's
