@@ -11,6 +11,8 @@ pub data StrictMachine {
   architecture: Architecture = Architecture {},
   unmapped: Set<u64> = Set(),
   times_set: Int = 0,
+  // While this is set, any load fails the test.
+  refuses_loads: Bool = false,
 }
 
 // Memory keeps its contents while it's unmapped.
@@ -32,6 +34,7 @@ pub fn StrictMachine.write(edit self, address: u64, bytes: [u8]) -> Bool {
 
 pub StrictMachine is Machine {
   fn load(self, address: u64, edit bytes: [u8]) -> Bool {
+    if @refuses_loads { panic("memory was read needlessly") }
     if bytes.is_empty() { panic("an empty range was loaded") }
     if i128(address) + bytes.size - 1 > @architecture.last_address() {
       panic("a load ran past the last address")

@@ -1,6 +1,6 @@
 // Shares a machine's few watches among the paths that a user has asked for.
 
-part watcher_terms, proofs/reports
+part watcher_sharing, watcher_terms, proofs/reports
 
 import ./cover { Limits, Planner, Watch, fewest_watches, is_allowed, is_cover, is_watched }
 import ./cover { none_takes_fewer }
@@ -60,10 +60,13 @@ Report is Shown {
   }
 }
 
-// A path is only `moved` during a call, until it's been found room or suspended.
+// Only a plain path is ever `moved`, and only during a call, until it's been found room or
+// suspended.
 type State = active | moved | suspended
 
-type Entry { id: PathId, text: Text, tracker: Tracker, state: State }
+type Entry { id: PathId, text: Text, tracker: Tracker, state: State, may_step: Bool }
+
+fn Entry.is_active_plain(self) -> Bool { @state == :active and not @may_step }
 
 // A watcher belongs to one machine, and takes all of that machine's watches as its own.
 pub type Watcher {
@@ -73,12 +76,12 @@ pub type Watcher {
   // The top of the debugged program's memory.
   last_address: u64,
   max_target_size: Size,
-  // The bytes that the active paths depend on.
+  // The bytes that the active plain paths depend on. Only these decide whether a plain path fits.
   needs: List<Span>,
   // What the machine was last told to watch.
   pub readonly watches: List<Watch>,
   planner: Planner,
-  new_watches: List<Watch>,
+  sharing: Sharing,
 }
   claim is_merged(@needs) and are_needs_of(@needs, @entries)
   // Each byte that an active path depends on is watched, by watches that the machine can take.
@@ -105,16 +108,22 @@ pub fn Watcher.new(limits: Limits, max_target_size: Size = 64 << 20) -> Watcher 
     needs: [],
     watches: [],
     planner: Planner(limits),
-    new_watches: [],
+    sharing: Sharing {},
   }
 }
 
 const undescribed = "parse only accepts a path whose type is fully described"
 
 // Starts to watch a path, such as "current->owner->status". It needn't have a value yet. A failure
-// changes nothing.
-pub fn Watcher.watch(edit self, edit machine: any Machine, symbols: Symbols, text: Str) -> PathId
-    fails BadPath | NoRoom | TooLarge {
+// changes nothing. A path that `may_step` is stepped whenever there's no room for it, and so is
+// never refused or suspended for that. Any other path is plain, and comes first.
+pub fn Watcher.watch(
+  edit self,
+  edit machine: any Machine,
+  symbols: Symbols,
+  text: Str,
+  may_step: Bool = false,
+) -> PathId fails BadPath | NoRoom | TooLarge {
   spec memory = memory_of(old machine)
 
   claim keeps_machine(old machine, old @watches, machine, @watches)
@@ -154,20 +163,20 @@ pub fn Watcher.watch(edit self, edit machine: any Machine, symbols: Symbols, tex
   // A value that could never be covered or kept is refused before any memory is set aside for it.
   limits = @planner.limits
   least_data = symbols.least_data(path.type) catch _ { panic(undescribed) }
-  refuse_excess(least_data, limits)
+  if not may_step { refuse_excess(least_data, limits) }
   size = symbols.size_of(path.type) catch _ { panic(undescribed) }
   if size > @max_target_size { fail TooLarge { size, limit: @max_target_size } }
 
   // A union may have more data than that quick count found.
   mask = symbols.mask(path.type) catch _ { panic(undescribed) }
-  refuse_excess(mask.count(bits => bits != 0), limits)
+  if not may_step { refuse_excess(mask.count(bits => bits != 0), limits) }
 
   tracker = Tracker(machine, symbols.architecture, path, mask)
-  @needs = needs_with(@needs, tracker, limits)
+  if not may_step { @needs = needs_with(@needs, tracker, limits) }
   @last_address = min(@last_address, symbols.architecture.last_address())
   @last_id += 1
-  @entries.push(Entry { id: @last_id, text, tracker, state: :active })
-  place_watches(edit machine, edit @planner, @needs, edit @watches, edit @new_watches)
+  @entries.push(Entry { id: @last_id, text, tracker, state: :active, may_step })
+  @sharing.update(edit machine, edit @planner, @entries, @needs, edit @watches)
   @last_id
 }
 
@@ -188,9 +197,9 @@ pub fn Watcher.unwatch(edit self, edit machine: any Machine, id: PathId) -> Bool
 
   at = @position(id) else return false
   @entries.remove(at)
-  gather(@entries, edit @needs, state => state == :active)
+  gather(@entries, edit @needs, entry => entry.is_active_plain())
   proof none_takes_fewer(@needs, @planner.limits, @watches)
-  place_watches(edit machine, edit @planner, @needs, edit @watches, edit @new_watches)
+  @sharing.update(edit machine, edit @planner, @entries, @needs, edit @watches)
   true
 }
 
@@ -229,7 +238,7 @@ pub fn Watcher.resume(edit self, edit machine: any Machine, id: PathId) -> Chang
   @needs = needs_with(@needs, tracker, @planner.limits)
   @entries[at].tracker = tracker
   @entries[at].state = :active
-  place_watches(edit machine, edit @planner, @needs, edit @watches, edit @new_watches)
+  @sharing.update(edit machine, edit @planner, @entries, @needs, edit @watches)
 
   (before, after) = try update.change
   Change { id, path: @entries[at].text, before, after }
@@ -241,6 +250,13 @@ pub fn Watcher.is_active(self, id: PathId) -> Bool {
 
   @position(id) is some(at) and @entries[at].state == :active
 }
+
+// Whether a path is active but off the watches, so that a write can change it without a trap.
+pub fn Watcher.is_stepped(self, id: PathId) -> Bool { @sharing.stepped.has(id) }
+
+// Whether any path is stepped. While one is, call `after_write` after every write, trapped or not.
+// Any call that edits the watcher can change the answer.
+pub fn Watcher.needs_stepping(self) -> Bool { not @sharing.stepped.is_empty() }
 
 // Returns the value of an active path, or none for any other.
 pub fn Watcher.value(self, id: PathId) -> Value? {
@@ -258,10 +274,11 @@ pub fn Watcher.value(self, id: PathId) -> Value? {
 
 fn Watcher.position(self, id: PathId) -> Int? { @entries.find_where(entry => entry.id == id) }
 
-// Call this when a write has trapped, once all of its bytes are in memory and before the next one.
-// It moves the watches if it has to, and returns what the user should be told: first the changes
-// and then the suspensions, each from the oldest path to the newest. If there's nothing, the trap
-// was needless and the program can go on. A call for a write that didn't trap does no harm.
+// Call this when a write has trapped, and after every write while `needs_stepping` says so, once
+// all of its bytes are in memory and before the next one. It moves the watches if it has to, and
+// returns what the user should be told: first the changes and then the suspensions, each from the
+// oldest path to the newest. If there's nothing, the program can go on. A call for any other write
+// does no harm.
 pub fn Watcher.after_write(
   edit self,
   edit machine: any Machine,
@@ -293,7 +310,10 @@ pub fn Watcher.after_write(
   if i128(address) + size - 1 > @last_address { return @refresh(edit machine) }
 
   written = Span { first: address, last: address + u64(size - 1) }
-  if not any_overlaps(@needs, written) { return [] }
+  if not any_overlaps(@needs, written) and not any_overlaps(@sharing.may_step_needs, written) {
+    return []
+  }
+
   @catch_up(edit machine, written)
 }
 
@@ -343,13 +363,14 @@ fn Watcher.catch_up(edit self, edit machine: any Machine, written: Span) -> List
   var reports = List<Report>()
   if update_entries(edit @entries, machine, written, edit reports) {
     make_room(edit @entries, edit @needs, @planner.limits, proof_only(@watches), edit reports)
-    place_watches(edit machine, edit @planner, @needs, edit @watches, edit @new_watches)
+    @sharing.update(edit machine, edit @planner, @entries, @needs, edit @watches)
   }
 
   reports
 }
 
-// Reports each active path that a write has changed. Returns whether it marked any as moved.
+// Reports each active path that a write has changed, and marks the plain ones that have moved.
+// Returns whether any path has moved.
 fn update_entries(
   edit entries: List<Entry>,
   machine: any Machine,
@@ -368,7 +389,11 @@ fn update_entries(
 
     if entry.state != :active { continue }
     update = entry.tracker.after_write(machine, written) else continue
-    if update.has_moved { (entry.state, has_any_moved) = (:moved, true) }
+    if update.has_moved {
+      has_any_moved = true
+      if not entry.may_step { entry.state = :moved }
+    }
+
     if take update.change is some((before, after)) {
       reports.push(:changed(Change { id: entry.id, path: entry.text, before, after }))
     }
@@ -377,7 +402,7 @@ fn update_entries(
   has_any_moved
 }
 
-// Makes each path that has moved active again, or else suspends it. `_watches` are those from
+// Makes each plain path that has moved active again, or else suspends it. `_watches` are those from
 // before the write, which show the prover that the other paths fit.
 fn make_room(
   edit entries: List<Entry>,
@@ -398,7 +423,7 @@ fn make_room(
   claim entries.size == old entries.size
   claim every at, entry in entries { entry.is_settled_from((old entries)[at]) }
 
-  gather(entries, edit needs, state => state != :suspended)
+  gather(entries, edit needs, entry => not entry.may_step and entry.state != :suspended)
   if fewest_watches(needs, limits.max_size) <= limits.slots {
     for edit entry in entries {
       if entry.state == :moved { entry.state = :active }
@@ -408,7 +433,7 @@ fn make_room(
   }
 
   // The paths that stayed where they were fitted before, so they still do.
-  gather(entries, edit needs, state => state == :active)
+  gather(entries, edit needs, entry => entry.is_active_plain())
   proof none_takes_fewer(needs, limits, _watches)
   for at, edit entry in entries {
     invariant adds_suspensions(reports, old reports, entries, old entries, at, needs, limits)
@@ -424,16 +449,16 @@ fn make_room(
   }
 }
 
-fn gather(entries: [Entry], edit needs: List<Span>, is_wanted: fn(State) -> Bool) {
+fn gather(entries: [Entry], edit needs: List<Span>, is_wanted: fn(Entry) -> Bool) {
   claim is_merged(needs)
   claim every address: u64 {
     covers(needs, address)
-      == any entry in entries { is_wanted(entry.state) and entry.tracker.needs(address) }
+      == any entry in entries { is_wanted(entry) and entry.tracker.needs(address) }
   }
 
   needs.clear()
   for entry in entries {
-    if is_wanted(entry.state) { entry.tracker.add_needs(edit needs) }
+    if is_wanted(entry) { entry.tracker.add_needs(edit needs) }
   }
 
   merge(edit needs)

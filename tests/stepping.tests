@@ -1,0 +1,165 @@
+// Paths that may step, as a debugger sees them.
+
+import watchpath { BadPath, Field, Limits, NoRoom, PathId, Simulator, Symbols, TooLarge, Watcher }
+import ../src/sample { pointer }
+import ../src/strict_machine { StrictMachine }
+
+const current: u64 = 0x100
+const text: u64 = 0x108
+const root_job: u64 = 0x140
+const guest_job: u64 = 0x150
+const root: u64 = 0x200
+const guest: u64 = 0x240
+const buffer: u64 = 0x300
+const status = "current->owner->status"
+const zeros = "bytes " + "00".repeat(64)
+
+type Debugger { machine: StrictMachine, symbols: Symbols, watcher: Watcher }
+
+fn Debugger.new(slots: Size = 4) -> Debugger {
+  var symbols = Symbols()
+  symbols.add_record("User", 16, [
+    Field { name: "status", offset: 0, type: :unsigned(1) },
+    Field { name: "quota", offset: 8, type: :unsigned(8) },
+  ])
+
+  symbols.add_record("Job", 8, [
+    Field { name: "owner", offset: 0, type: :pointer(:record("User")) },
+  ])
+  symbols.add_variable("current", current, :pointer(:record("Job")))
+  symbols.add_variable("text", text, :pointer(:array(:unsigned(1), 64)))
+  symbols.add_variable("root", root, :record("User"))
+  symbols.add_variable("guest", guest, :record("User"))
+  symbols.add_variable("buffer", buffer, :array(:unsigned(1), 64))
+
+  limits = Limits { slots, max_size: 8 }
+  var machine = StrictMachine { simulator: Simulator(limits, 0x100, 0x300) }
+  _ = machine.write(current, pointer(root_job))
+  _ = machine.write(root_job, pointer(root))
+  _ = machine.write(guest_job, pointer(guest))
+  _ = machine.write(root, [1])
+  _ = machine.write(guest, [2])
+  Debugger { machine, symbols, watcher: Watcher(limits) }
+}
+
+fn Debugger.watch(edit self, path: Str, may_step: Bool = false) -> PathId {
+  @watcher.watch(edit @machine, @symbols, path, may_step)
+}
+
+// Returns whether a write trapped, and its reports.
+fn Debugger.write(edit self, address: u64, bytes: [u8]) -> (Bool, List<Text>) {
+  has_trapped = @machine.write(address, bytes)
+  if not has_trapped and not @watcher.needs_stepping() { return (false, []) }
+  reports = @watcher.after_write(edit @machine, address, bytes.size)
+  (has_trapped, reports.map(report => "{report}"))
+}
+
+fn Debugger.watches(self) -> Text { @machine.simulator.watches.map(watch => "{watch}").join(" ") }
+
+// The ids of the stepped paths.
+fn Debugger.stepped(self) -> List<Int> {
+  ids = List.filled_by(9, id => id).filter(id => @watcher.is_stepped(PathId(id)))
+  expect @watcher.needs_stepping() == not ids.is_empty()
+  ids
+}
+
+// Paths 1 and 2 are plain, and path 3 just fits beside them until the job changes.
+fn crowded(may_step: Bool) -> Debugger {
+  var debugger = Debugger()
+  _ = debugger.watch("root.status")
+  _ = debugger.watch("root.quota")
+  _ = debugger.watch(status, may_step)
+  debugger
+}
+
+test "a path that moves out of reach is stepped, and comes back by itself" {
+  var debugger = crowded(may_step: true)
+  expect debugger.stepped() == []
+  expect debugger.write(current, pointer(guest_job)) == (true, ["{status} changed from 1 to 2"])
+
+  expect debugger.watcher.is_active(3) and debugger.watcher.value(3) == :unsigned(2)
+  expect debugger.stepped() == [3] and debugger.watches() == "0x200+1 0x208+8"
+
+  expect debugger.write(guest, [3]) == (false, ["{status} changed from 2 to 3"])
+  debugger.machine.refuses_loads = true
+  expect debugger.write(guest + 1, [9]) == (false, [])
+  debugger.machine.refuses_loads = false
+
+  expect debugger.write(guest_job, pointer(root)) == (false, ["{status} changed from 3 to 1"])
+
+  expect debugger.stepped() == [] and debugger.watches() == "0x100+8 0x150+8 0x200+1 0x208+8"
+}
+
+test "a path that may step takes the room that a plain one leaves, and gives it back" {
+  var debugger = crowded(may_step: true)
+  _ = debugger.write(current, pointer(guest_job))
+  expect debugger.watcher.unwatch(edit debugger.machine, 2)
+  expect debugger.stepped() == [] and debugger.watches() == "0x100+8 0x150+8 0x200+1 0x240+1"
+
+  expect debugger.watch("root.quota") == 4
+  expect debugger.stepped() == [3] and debugger.watches() == "0x200+1 0x208+8"
+}
+
+test "a target with more data than the watches could cover is stepped" {
+  var debugger = Debugger()
+  expect debugger.watch("buffer") fails NoRoom { needed: 8, slots: 4 }
+  expect debugger.watch("buffer", may_step: true) == 1
+  expect debugger.stepped() == [1] and debugger.machine.times_set == 0
+
+  expect debugger.write(buffer + 63, [7])
+    == (false, ["buffer changed from {zeros} to bytes {"00".repeat(63)}07"])
+  expect debugger.write(buffer + 63, [7]) == (false, [])
+
+  expect debugger.watcher.unwatch(edit debugger.machine, 1) and debugger.stepped() == []
+}
+
+test "the older of the paths that may step get room first, even from one that didn't move" {
+  var debugger = Debugger()
+  for path in ["buffer", status, "guest.quota", "root.quota"] {
+    _ = debugger.watch(path, may_step: true)
+  }
+
+  expect debugger.stepped() == [1, 4]
+  expect debugger.write(current, pointer(0))
+    == (true, ["{status} changed from 1 to <null pointer>"])
+
+  expect debugger.stepped() == [1]
+  expect debugger.write(current, pointer(root_job))
+    == (true, ["{status} changed from <null pointer> to 1"])
+
+  expect debugger.stepped() == [1, 4]
+}
+
+test "a stepped path takes no watch, even for its links" {
+  var debugger = Debugger()
+  _ = debugger.watch("*text", may_step: true)
+  expect debugger.stepped() == [] and debugger.watches() == "0x108+8"
+
+  expect debugger.write(text, pointer(buffer))
+    == (true, ["*text changed from <null pointer> to {zeros}"])
+
+  expect debugger.watches() == ""
+  expect debugger.write(text, pointer(0))
+    == (false, ["*text changed from {zeros} to <null pointer>"])
+
+  expect debugger.watches() == "0x108+8"
+}
+
+test "a machine with no watches can step" {
+  var debugger = Debugger(slots: 0)
+  _ = debugger.watch(status, may_step: true)
+  expect debugger.stepped() == [1]
+  expect debugger.write(current, pointer(guest_job)) == (false, ["{status} changed from 1 to 2"])
+}
+
+test "a bad path or a target over the size limit is refused even if it may step" {
+  var debugger = Debugger()
+  debugger.symbols.add_variable("vast", 0, :array(:unsigned(1), (64 << 20) + 1))
+  expect debugger.watch("root.name", may_step: true) fails BadPath { .. }
+  expect debugger.watch("vast", may_step: true) fails TooLarge {
+    size: 0x400_0001,
+    limit: 0x400_0000,
+  }
+
+  expect debugger.stepped() == [] and debugger.watch("root") == 1
+}
