@@ -52,5 +52,6 @@ pub type UnknownPath = watcher.UnknownPath
 pub type Report = watcher.Report
 pub type Change = watcher.Change
 pub type Suspension = watcher.Suspension
+pub type Notice = watcher.Notice
 pub type Value = value.Value
 pub type Missing = route.Missing

@@ -45,7 +45,11 @@ pub data Change { id: PathId, path: Text, before: Value, after: Value }
 // A path has moved to where the watches can't cover it, and isn't watched until it's resumed.
 pub data Suspension { id: PathId, path: Text, reason: NoRoom }
 
-pub type Report = changed(Change) | suspended(Suspension)
+// A write or a refresh has left a path stepped for this `reason`, or if there's none, has put it
+// back on the watches.
+pub data Notice { id: PathId, path: Text, reason: NoRoom? }
+
+pub type Report = changed(Change) | suspended(Suspension) | notice(Notice)
 
 Change is Shown {
   fn text(self) -> Text { "{@path} changed from {@before} to {@after}" }
@@ -56,6 +60,10 @@ Report is Shown {
     match self {
       :changed(change) => "{change}"
       :suspended(suspension) => "{suspension.path} is no longer watched: {suspension.reason}"
+      :notice(notice) => match notice.reason {
+        some(reason) => "{notice.path} needs stepping: {reason}"
+        none => "{notice.path} no longer needs stepping"
+      }
     }
   }
 }
@@ -176,7 +184,7 @@ pub fn Watcher.watch(
   @last_address = min(@last_address, symbols.architecture.last_address())
   @last_id += 1
   @entries.push(Entry { id: @last_id, text, tracker, state: :active, may_step })
-  @sharing.update(edit machine, edit @planner, @entries, @needs, edit @watches)
+  _ = @sharing.update(edit machine, edit @planner, @entries, @needs, edit @watches)
   @last_id
 }
 
@@ -199,7 +207,7 @@ pub fn Watcher.unwatch(edit self, edit machine: any Machine, id: PathId) -> Bool
   @entries.remove(at)
   gather(@entries, edit @needs, entry => entry.is_active_plain())
   proof none_takes_fewer(@needs, @planner.limits, @watches)
-  @sharing.update(edit machine, edit @planner, @entries, @needs, edit @watches)
+  _ = @sharing.update(edit machine, edit @planner, @entries, @needs, edit @watches)
   true
 }
 
@@ -238,7 +246,7 @@ pub fn Watcher.resume(edit self, edit machine: any Machine, id: PathId) -> Chang
   @needs = needs_with(@needs, tracker, @planner.limits)
   @entries[at].tracker = tracker
   @entries[at].state = :active
-  @sharing.update(edit machine, edit @planner, @entries, @needs, edit @watches)
+  _ = @sharing.update(edit machine, edit @planner, @entries, @needs, edit @watches)
 
   (before, after) = try update.change
   Change { id, path: @entries[at].text, before, after }
@@ -276,9 +284,9 @@ fn Watcher.position(self, id: PathId) -> Int? { @entries.find_where(entry => ent
 
 // Call this when a write has trapped, and after every write while `needs_stepping` says so, once
 // all of its bytes are in memory and before the next one. It moves the watches if it has to, and
-// returns what the user should be told: first the changes and then the suspensions, each from the
-// oldest path to the newest. If there's nothing, the program can go on. A call for any other write
-// does no harm.
+// returns what the user should be told: the changes, then the suspensions and then the notices,
+// each from the oldest path to the newest. If there's nothing, the program can go on. A call for
+// any other write does no harm.
 pub fn Watcher.after_write(
   edit self,
   edit machine: any Machine,
@@ -363,7 +371,8 @@ fn Watcher.catch_up(edit self, edit machine: any Machine, written: Span) -> List
   var reports = List<Report>()
   if update_entries(edit @entries, machine, written, edit reports) {
     make_room(edit @entries, edit @needs, @planner.limits, proof_only(@watches), edit reports)
-    @sharing.update(edit machine, edit @planner, @entries, @needs, edit @watches)
+    notices = @sharing.update(edit machine, edit @planner, @entries, @needs, edit @watches)
+    reports.append(notices)
   }
 
   reports

@@ -126,6 +126,7 @@ spec fn id_in(report: Report) -> PathId {
   match report {
     :changed(change) => change.id
     :suspended(suspension) => suspension.id
+    :notice(notice) => notice.id
   }
 }
 

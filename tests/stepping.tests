@@ -1,6 +1,7 @@
 // Paths that may step, as a debugger sees them.
 
-import watchpath { BadPath, Field, Limits, NoRoom, PathId, Simulator, Symbols, TooLarge, Watcher }
+import watchpath { BadPath, Field, Limits, NoRoom, Notice, PathId, Simulator, Symbols }
+import watchpath { TooLarge, Watcher }
 import ../src/sample { pointer }
 import ../src/strict_machine { StrictMachine }
 
@@ -12,6 +13,7 @@ const root: u64 = 0x200
 const guest: u64 = 0x240
 const buffer: u64 = 0x300
 const status = "current->owner->status"
+const takes_five = "it takes at least 5 watches, and the machine has 4"
 const zeros = "bytes " + "00".repeat(64)
 
 type Debugger { machine: StrictMachine, symbols: Symbols, watcher: Watcher }
@@ -75,7 +77,8 @@ fn crowded(may_step: Bool) -> Debugger {
 test "a path that moves out of reach is stepped, and comes back by itself" {
   var debugger = crowded(may_step: true)
   expect debugger.stepped() == []
-  expect debugger.write(current, pointer(guest_job)) == (true, ["{status} changed from 1 to 2"])
+  expect debugger.write(current, pointer(guest_job))
+    == (true, ["{status} changed from 1 to 2", "{status} needs stepping: {takes_five}"])
 
   expect debugger.watcher.is_active(3) and debugger.watcher.value(3) == :unsigned(2)
   expect debugger.stepped() == [3] and debugger.watches() == "0x200+1 0x208+8"
@@ -85,7 +88,8 @@ test "a path that moves out of reach is stepped, and comes back by itself" {
   expect debugger.write(guest + 1, [9]) == (false, [])
   debugger.machine.refuses_loads = false
 
-  expect debugger.write(guest_job, pointer(root)) == (false, ["{status} changed from 3 to 1"])
+  expect debugger.write(guest_job, pointer(root))
+    == (false, ["{status} changed from 3 to 1", "{status} no longer needs stepping"])
 
   expect debugger.stepped() == [] and debugger.watches() == "0x100+8 0x150+8 0x200+1 0x208+8"
 }
@@ -121,11 +125,14 @@ test "the older of the paths that may step get room first, even from one that di
 
   expect debugger.stepped() == [1, 4]
   expect debugger.write(current, pointer(0))
-    == (true, ["{status} changed from 1 to <null pointer>"])
+    == (true, ["{status} changed from 1 to <null pointer>", "root.quota no longer needs stepping"])
 
   expect debugger.stepped() == [1]
   expect debugger.write(current, pointer(root_job))
-    == (true, ["{status} changed from <null pointer> to 1"])
+    == (
+      true,
+      ["{status} changed from <null pointer> to 1", "root.quota needs stepping: {takes_five}"],
+    )
 
   expect debugger.stepped() == [1, 4]
 }
@@ -136,13 +143,52 @@ test "a stepped path takes no watch, even for its links" {
   expect debugger.stepped() == [] and debugger.watches() == "0x108+8"
 
   expect debugger.write(text, pointer(buffer))
-    == (true, ["*text changed from <null pointer> to {zeros}"])
+    == (
+      true,
+      [
+        "*text changed from <null pointer> to {zeros}",
+        "*text needs stepping: it takes at least 9 watches, and the machine has 4",
+      ],
+    )
 
   expect debugger.watches() == ""
   expect debugger.write(text, pointer(0))
-    == (false, ["*text changed from {zeros} to <null pointer>"])
+    == (false, ["*text changed from {zeros} to <null pointer>", "*text no longer needs stepping"])
 
   expect debugger.watches() == "0x108+8"
+}
+
+test "notices follow the suspensions, oldest first" {
+  var debugger = Debugger()
+  _ = debugger.watch("*text", may_step: true)
+  _ = debugger.watch("guest.quota", may_step: true)
+  _ = debugger.watch("current->owner->quota")
+  expect debugger.stepped() == [2]
+
+  // At this address a quota straddles two blocks of eight, which leaves no room for the others.
+  expect debugger.write(root_job, pointer(root + 1)).1 == ["*text needs stepping: {takes_five}"]
+  expect debugger.write(root_job, pointer(root)).1 == ["*text no longer needs stepping"]
+
+  _ = debugger.watch("root.status")
+  expect debugger.stepped() == [1, 2]
+  expect debugger.write(root_job, pointer(guest - 7)).1 == [
+    "current->owner->quota is no longer watched: {takes_five}",
+    "*text no longer needs stepping",
+    "guest.quota no longer needs stepping",
+  ]
+}
+
+test "a refresh gives notices too, with each path's id, and only once" {
+  var debugger = crowded(may_step: true)
+  _ = debugger.machine.write(guest, [1])
+  _ = debugger.machine.write(current, pointer(guest_job))
+  expect debugger.watcher.refresh(edit debugger.machine)
+    == [:notice(Notice { id: 3, path: status, reason: NoRoom { needed: 5, slots: 4 } })]
+  expect debugger.watcher.refresh(edit debugger.machine) == []
+
+  _ = debugger.machine.write(current, pointer(root_job))
+  expect debugger.watcher.refresh(edit debugger.machine)
+    == [:notice(Notice { id: 3, path: status, reason: none })]
 }
 
 test "a machine with no watches can step" {
