@@ -212,9 +212,14 @@ pub fn Watcher.unwatch(edit self, edit machine: any Machine, id: PathId) -> Bool
 }
 
 // Watches a suspended path again, wherever it leads now. If its value isn't what it was when it was
-// suspended, that's returned as a change. An active path is left alone. A failure changes nothing.
-pub fn Watcher.resume(edit self, edit machine: any Machine, id: PathId) -> Change?
-    fails NoRoom | UnknownPath {
+// suspended, that's returned as a change. With `may_step`, it may step from then on, and so doesn't
+// need room. An active path is left alone. A failure changes nothing.
+pub fn Watcher.resume(
+  edit self,
+  edit machine: any Machine,
+  id: PathId,
+  may_step: Bool = false,
+) -> Change? fails NoRoom | UnknownPath {
   spec memory = memory_of(old machine)
 
   claim keeps_machine(old machine, old @watches, machine, @watches)
@@ -243,9 +248,10 @@ pub fn Watcher.resume(edit self, edit machine: any Machine, id: PathId) -> Chang
   // This works on a copy, so that a failure doesn't swallow a change.
   var tracker = copy @entries[at].tracker
   update = tracker.reload(machine)
-  @needs = needs_with(@needs, tracker, @planner.limits)
+  if not may_step { @needs = needs_with(@needs, tracker, @planner.limits) }
   @entries[at].tracker = tracker
   @entries[at].state = :active
+  @entries[at].may_step = may_step
   _ = @sharing.update(edit machine, edit @planner, @entries, @needs, edit @watches)
 
   (before, after) = try update.change

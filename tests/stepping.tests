@@ -1,6 +1,6 @@
 // Paths that may step, as a debugger sees them.
 
-import watchpath { BadPath, Field, Limits, NoRoom, Notice, PathId, Simulator, Symbols }
+import watchpath { BadPath, Change, Field, Limits, NoRoom, Notice, PathId, Simulator, Symbols }
 import watchpath { TooLarge, Watcher }
 import ../src/sample { pointer }
 import ../src/strict_machine { StrictMachine }
@@ -102,6 +102,38 @@ test "a path that may step takes the room that a plain one leaves, and gives it 
 
   expect debugger.watch("root.quota") == 4
   expect debugger.stepped() == [3] and debugger.watches() == "0x200+1 0x208+8"
+}
+
+test "a suspended path can be resumed so that it may step" {
+  var debugger = crowded(may_step: false)
+  expect debugger.write(current, pointer(guest_job))
+    == (true, ["{status} changed from 1 to 2", "{status} is no longer watched: {takes_five}"])
+  expect debugger.stepped() == []
+
+  expect debugger.write(guest, [3]) == (false, [])
+  expect debugger.watcher.resume(edit debugger.machine, 3) fails NoRoom { needed: 5, slots: 4 }
+  expect debugger.watcher.resume(edit debugger.machine, 3, may_step: true)
+    == Change { id: 3, path: status, before: :unsigned(2), after: :unsigned(3) }
+  expect debugger.watcher.is_active(3) and debugger.stepped() == [3]
+
+  // A plain resume doesn't make it plain again.
+  expect debugger.watcher.resume(edit debugger.machine, 3) is none and debugger.stepped() == [3]
+}
+
+test "a path that's resumed so that it may step keeps its age" {
+  var debugger = crowded(may_step: false)
+  _ = debugger.write(current, pointer(guest_job))
+  _ = debugger.watcher.unwatch(edit debugger.machine, 2)
+  expect debugger.watch("guest.quota", may_step: true) == 4 and debugger.stepped() == []
+  expect debugger.watcher.resume(edit debugger.machine, 3, may_step: true) is none
+  expect debugger.stepped() == [4]
+}
+
+test "resuming an active path doesn't let it step" {
+  var debugger = crowded(may_step: false)
+  expect debugger.watcher.resume(edit debugger.machine, 3, may_step: true) is none
+  _ = debugger.write(current, pointer(guest_job))
+  expect not debugger.watcher.is_active(3) and debugger.stepped() == []
 }
 
 test "a target with more data than the watches could cover is stepped" {
