@@ -1,10 +1,10 @@
 // Runs a watcher beside a plain model, which works out every path afresh after every write. The
-// watcher only hears of the writes that trap. Now and then memory is mapped, unmapped or changed
-// without a trap, and then the watcher is refreshed.
+// watcher only hears of the writes that trap, unless it says that it needs stepping. Now and then
+// memory is mapped, unmapped or changed without a trap, and then the watcher is refreshed.
 
 import random
-import watchpath { Architecture, Bits, Change, Field, Limits, Missing, NoRoom, PathId, Report }
-import watchpath { Simulator, Suspension, Symbols, Value, Watcher }
+import watchpath { Architecture, Bits, Change, Field, Limits, Missing, NoRoom, Notice, PathId }
+import watchpath { Report, Simulator, Suspension, Symbols, Value, Watcher }
 import ../src/plain_cover { plain_best }
 import ../src/strict_machine { StrictMachine }
 
@@ -21,6 +21,16 @@ table Wanted | source: Str {
   picked     | "table[pick]->count"
   flagged    | "table[head->flag]"
   neighbor   | "head[pick].count"
+}
+
+// How many bytes of a path's target aren't padding.
+fn Wanted.data_size(self, architecture: Architecture) -> Int {
+  match self {
+    :flag => 1
+    :count | :next_count | :picked | :neighbor => 2
+    :head | :flagged => architecture.pointer_size
+    :node => 3 + architecture.pointer_size
+  }
 }
 
 fn symbols_for(architecture: Architecture, base: u64) -> Symbols {
@@ -109,7 +119,15 @@ fn Walk.value(edit self, wanted: Wanted) -> Value fails Missing {
   }
 }
 
-type Modeled { id: PathId, wanted: Wanted, value: Value, needs: List<i128>, is_active: Bool }
+type Modeled {
+  id: PathId,
+  wanted: Wanted,
+  value: Value,
+  needs: List<i128>,
+  is_active: Bool,
+  may_step: Bool,
+  is_stepped: Bool = false,
+}
 
 type World {
   start: Walk,
@@ -120,25 +138,51 @@ type World {
   watcher: Watcher,
 }
 
-fn World.evaluate(self, id: PathId, wanted: Wanted) -> Modeled {
+fn World.evaluate(self, id: PathId, wanted: Wanted, may_step: Bool) -> Modeled {
   var walk = copy @start
   value: Value = walk.value(wanted) catch reason { :missing(reason) }
-  Modeled { id, wanted, value, needs: walk.needs, is_active: true }
+  Modeled { id, wanted, value, needs: walk.needs, is_active: true, may_step }
 }
 
-fn World.needs(self) -> List<i128> {
-  @paths.filter(path => path.is_active).flat_map(path => copy path.needs).sorted()
+// The bytes that some of the active paths depend on.
+fn World.needs(self, is_wanted: fn(Modeled) -> Bool) -> List<i128> {
+  @paths
+    .filter(path => path.is_active and is_wanted(path))
+    .flat_map(path => copy path.needs)
+    .sorted()
+}
+
+// Whether a path has to find room beside another that's active.
+fn gives_way_to(path: Modeled, other: Modeled) -> Bool {
+  not other.may_step or (path.may_step and other.id < path.id and not other.is_stepped)
 }
 
 fn World.shortage(self, path: Modeled) -> NoRoom? {
   limits = @machine.simulator.limits
-  var blocks = (@needs() + path.needs).sorted().map(address => address / limits.max_size)
+  taken = @needs(other => gives_way_to(path, other))
+  var blocks = (taken + path.needs).sorted().map(address => address / limits.max_size)
   blocks.dedup()
   if blocks.size > limits.slots {
     NoRoom { needed: blocks.size, slots: limits.slots }
   } else {
     none
   }
+}
+
+// Works out which paths are stepped, and returns the notices that a write would give.
+fn World.share_room(edit self) -> List<Report> {
+  var notices = List<Report>()
+  for at in 0..@paths.size {
+    path = copy @paths[at]
+    if not path.may_step { continue }
+    reason = @shortage(path)
+    @paths[at].is_stepped = reason is not none
+    if @paths[at].is_stepped != path.is_stepped {
+      notices.push(:notice(Notice { id: path.id, path: path.wanted.source, reason }))
+    }
+  }
+
+  notices
 }
 
 fn change_between(before: Modeled, after: Modeled) -> Change? {
@@ -149,32 +193,47 @@ fn change_between(before: Modeled, after: Modeled) -> Change? {
   Change { id: before.id, path: before.wanted.source, before: before.value, after: after.value }
 }
 
-fn World.watch(edit self, wanted: Wanted) {
+fn World.watch(edit self, wanted: Wanted, may_step: Bool) {
   limits = @machine.simulator.limits
-  shortage = @shortage(@evaluate(0, wanted))
-  id = @watcher.watch(edit @machine, @symbols, wanted.source) catch NoRoom(_) {
-    is_too_large = wanted == :node
-      and u64(3 + @start.architecture.pointer_size) > u64(limits.slots) * limits.max_size
+  needed = wanted.data_size(@start.architecture).ceil_div(Int(limits.max_size))
+  refusal: NoRoom? = if needed > limits.slots {
+    NoRoom { needed, slots: limits.slots }
+  } else {
+    @shortage(@evaluate(0, wanted, may_step: false))
+  }
 
-    expect shortage is not none or is_too_large
+  id = @watcher.watch(edit @machine, @symbols, wanted.source, may_step) catch NoRoom(reason) {
+    expect not may_step and refusal == reason
     return
   }
 
   @last_id += 1
-  expect shortage is none and id == @last_id
-  @paths.push(@evaluate(id, wanted))
+  expect (may_step or refusal is none) and id == @last_id
+  @paths.push(@evaluate(id, wanted, may_step))
+  _ = @share_room()
 }
 
-fn World.resume(edit self, at: Int) {
+fn World.unwatch(edit self, at: Int) {
+  expect @watcher.unwatch(edit @machine, @paths.remove(at).id)
+  _ = @share_room()
+}
+
+fn World.resume(edit self, at: Int, may_step: Bool) {
   before = copy @paths[at]
-  after = @evaluate(before.id, before.wanted)
-  if @shortage(after) is not none {
-    expect @watcher.resume(edit @machine, before.id) fails NoRoom { .. }
+  if before.is_active {
+    expect @watcher.resume(edit @machine, before.id, may_step) is none
     return
   }
 
-  expect @watcher.resume(edit @machine, before.id) == change_between(before, after)
+  after = @evaluate(before.id, before.wanted, may_step)
+  missed = @watcher.resume(edit @machine, before.id, may_step) catch NoRoom(reason) {
+    expect not may_step and @shortage(after) == reason
+    return
+  }
+
+  expect (may_step or @shortage(after) is none) and missed == change_between(before, after)
   @paths[at] = after
+  _ = @share_room()
 }
 
 // Works out every active path again, and returns what the user should be told.
@@ -183,10 +242,11 @@ fn World.catch_up(edit self) -> List<Report> {
   for at in 0..@paths.size {
     before = copy @paths[at]
     if not before.is_active { continue }
-    after = @evaluate(before.id, before.wanted)
+    after = @evaluate(before.id, before.wanted, before.may_step)
     if change_between(before, after) is some(change) { expected.push(:changed(change)) }
-    if after.needs != before.needs { moved.push(at) }
-    @paths[at] = Modeled { ..after, is_active: after.needs == before.needs }
+    needs_room = not before.may_step and after.needs != before.needs
+    if needs_room { moved.push(at) }
+    @paths[at] = Modeled { ..after, is_active: not needs_room, is_stepped: before.is_stepped }
   }
 
   for at in moved {
@@ -198,7 +258,7 @@ fn World.catch_up(edit self) -> List<Report> {
     }
   }
 
-  expected
+  expected + @share_room()
 }
 
 fn World.refresh(edit self) { expect @watcher.refresh(edit @machine) == @catch_up() }
@@ -224,8 +284,11 @@ fn World.write(edit self, offset: Int, bytes: [u8]) {
   // write to nothing else.
   if maps_in and @paths.any(path => may_be_padding(path, address, bytes.size)) { return @refresh() }
 
+  is_told = has_trapped or @watcher.needs_stepping()
+  @machine.refuses_loads = not @needs(_ => true).any(need => 0 <= need - address < bytes.size)
   expect @catch_up()
-    == if has_trapped { @watcher.after_write(edit @machine, address, bytes.size) } else { [] }
+    == if is_told { @watcher.after_write(edit @machine, address, bytes.size) } else { [] }
+  @machine.refuses_loads = false
 }
 
 fn may_be_padding(path: Modeled, address: i128, size: Size) -> Bool {
@@ -263,7 +326,8 @@ fn World.choose_write(self, edit rng: random.Rng) -> (Int, List<u8>) {
 
 // Maps or unmaps a few bytes, often ones that a path depends on.
 fn World.remap_something(edit self, edit rng: random.Rng) {
-  needed = @needs().map(address => address - @start.base).filter(at => 0 <= at < memory_size)
+  needed =
+    @needs(_ => true).map(address => address - @start.base).filter(at => 0 <= at < memory_size)
   offset = if rng.below(2) == 0 { rng.choice(needed) else 0 } else { rng.below(memory_size) }
   match rng.below(3) {
     0 => @set_mapped(0, memory_size, true)
@@ -275,12 +339,15 @@ fn World.expect_agreement(self) {
   for path in @paths {
     expect @watcher.is_active(path.id) == path.is_active
     expect @watcher.value(path.id) == if path.is_active { some(path.value) } else { none }
+    expect @watcher.is_stepped(path.id) == path.is_stepped
   }
+
+  expect @watcher.needs_stepping() == @paths.any(path => path.is_stepped)
 
   watches = @machine.simulator.watches
   limits = @machine.simulator.limits
   expect @watcher.watches == watches
-  needs = @needs()
+  needs = @needs(path => not path.is_stepped)
   sizes = [1, 2, 4, 8, 16, 32].filter(size => limits.min_size <= size <= limits.max_size)
   expect needs.all(address => watches.any(watch => 0 <= address - watch.address < watch.size))
   expect plain_best(needs, limits.slots, sizes)
@@ -288,6 +355,14 @@ fn World.expect_agreement(self) {
 }
 
 test "a watcher agrees with working out every path after every write" (seed: u64) {
+  run_session(seed, allows_stepping: false)
+}
+
+test "it also agrees when some paths may step" (seed: u64) {
+  run_session(seed, allows_stepping: true)
+}
+
+fn run_session(seed: u64, allows_stepping: Bool) {
   var rng = random.new(seed)
   architecture = Architecture {
     pointer_size: 2 << rng.below(3),
@@ -296,7 +371,8 @@ test "a watcher agrees with working out every path after every write" (seed: u64
 
   base = if rng.below(2) == 0 { 0x100 } else { architecture.last_address() - (memory_size - 1) }
   min_size = u64(1) << rng.below(3)
-  limits = Limits { slots: 2 + rng.below(5), min_size, max_size: min_size << (1 + rng.below(3)) }
+  slots = if allows_stepping { rng.below(7) } else { 2 + rng.below(5) }
+  limits = Limits { slots, min_size, max_size: min_size << (1 + rng.below(3)) }
   var world = World {
     start: Walk {
       architecture,
@@ -313,13 +389,13 @@ test "a watcher agrees with working out every path after every write" (seed: u64
 
   for _ in 0..225 {
     step = rng.below(18)
+    may_step = allows_stepping and rng.below(2) == 0
     if world.paths.is_empty() or (step < 2 and world.paths.size < 5) {
-      world.watch(Wanted.all[rng.below(Wanted.all.size)])
+      world.watch(Wanted.all[rng.below(Wanted.all.size)], may_step)
     } else if step == 2 {
-      path = world.paths.remove(rng.below(world.paths.size))
-      expect world.watcher.unwatch(edit world.machine, path.id)
+      world.unwatch(rng.below(world.paths.size))
     } else if step < 6 {
-      world.resume(rng.below(world.paths.size))
+      world.resume(rng.below(world.paths.size), may_step)
     } else if step == 6 {
       world.remap_something(edit rng)
       world.refresh()
