@@ -12,7 +12,7 @@ type Rig { symbols: Symbols, machine: Simulator, watcher: Watcher }
 
 fn job_at(job: Int, version: Int) -> u64 { heap + u64(job * 200 + version % 2 * 72) }
 
-fn Rig.new(limits: Limits, job_count: Size) -> Rig {
+fn Rig.new(limits: Limits, job_count: Size, may_step: Bool) -> Rig {
   var symbols = Symbols()
   symbols.add_record("Job", 8, [
     Field { name: "status", offset: 0, type: :unsigned(1) },
@@ -25,7 +25,7 @@ fn Rig.new(limits: Limits, job_count: Size) -> Rig {
   var machine = Simulator(limits, 0, Size(buffer) + 8 * buffer_items), watcher = Watcher(limits)
   for job in 0..job_count {
     _ = machine.write(base + u64(8 * job), job_at(job, 0).le_bytes())
-    _ = watcher.watch(edit machine, symbols, "jobs[{job}]->status")
+    _ = watcher.watch(edit machine, symbols, "jobs[{job}]->status", may_step)
   }
 
   Rig { symbols, machine, watcher }
@@ -47,24 +47,22 @@ fn time<E>(name: Str, count: Int, work: fn(Int) -> Int fails E) fails E {
   )
 }
 
-fn time_writes(limits: Limits, job_count: Size, count: Int) {
-  Console.print("{job_count} paths on {limits.slots} watches of up to {limits.max_size} bytes")
-  var rig = Rig(limits, job_count)
+fn time_writes(limits: Limits, job_count: Size, count: Int, may_step: Bool = false) {
+  kind = if may_step { "paths that may step" } else { "paths" }
+  Console.print("{job_count} {kind} on {limits.slots} watches of up to {limits.max_size} bytes")
+  var rig = Rig(limits, job_count, may_step)
   time("a neighbor", count, round => rig.write(job_at(0, 0) + 1, [u8.wrap(round)]))
   time("the same value", count, _ => rig.write(job_at(0, 0), [0]))
   time("a new value", count, round => rig.write(job_at(0, 0), [u8(round % 2)]))
   time("a redirected pointer", count, round => rig.write(base, job_at(0, round).le_bytes()))
 }
 
-fn main() {
-  time_writes(Limits { slots: 4, max_size: 8 }, 2, 2_000_000)
-  time_writes(Limits { slots: 16, max_size: 1 << 31 }, 32, 200_000)
-  time_writes(Limits { slots: 16, max_size: 1 << 31 }, 2000, 10_000)
-
-  Console.print("an array of {buffer_items} padded records, and a path beside it")
-  var rig = Rig(Limits { slots: 16, max_size: 1 << 31 }, 1)
+fn time_large_target(limits: Limits, may_step: Bool = false) {
+  kind = if may_step { "a stepped array" } else { "an array" }
+  Console.print("{kind} of {buffer_items} padded records, and a path beside it")
+  var rig = Rig(limits, 1, may_step: false)
   time("starting to watch", 1, _ => {
-    _ = rig.watcher.watch(edit rig.machine, rig.symbols, "buffer")
+    _ = rig.watcher.watch(edit rig.machine, rig.symbols, "buffer", may_step)
     0
   })
 
@@ -72,4 +70,18 @@ fn main() {
   time("the same value", 200_000, round => rig.write(buffer + u64(8 * round), [0]))
   time("a new value", 20, round => rig.write(buffer + u64(8 * round), [1]))
   time("a redirected pointer", 20, round => rig.write(base, job_at(0, round).le_bytes()))
+}
+
+fn main() {
+  small = Limits { slots: 4, max_size: 8 }
+  large = Limits { slots: 16, max_size: 1 << 31 }
+  time_writes(small, 2, 2_000_000)
+  time_writes(large, 32, 200_000)
+  time_writes(large, 2000, 10_000)
+  time_large_target(large)
+
+  time_writes(small, 3, 2_000_000, may_step: true)
+  time_writes(small, 2000, 2000, may_step: true)
+  time_writes(large, 2000, 2000, may_step: true)
+  time_large_target(small, may_step: true)
 }
