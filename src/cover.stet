@@ -8,7 +8,7 @@
 
 part proofs/regions, proofs/tree
 
-import ./spans { Span, covers, is_merged }
+import ./spans { Span, covers, is_merged, merge }
 
 pub type WatchSize = u64 where it.is_power_of_two()
 
@@ -64,6 +64,15 @@ pub fn fewest_watches(spans: [Span], max_size: WatchSize) -> i128 {
 
   proof counts_every_span(spans, max_size)
   count
+}
+
+// Rounds some spans out to the largest blocks that they touch. Those take just as many watches, and
+// there are no more of them than that.
+pub fn widened(spans: [Span], max_size: WatchSize) -> List<Span> {
+  low_bits = max_size - 1
+  var blocks = spans.map(span => Span { first: span.first & ~low_bits, last: span.last | low_bits })
+  merge(edit blocks)
+  blocks
 }
 
 // No choice of watches covers some spans with fewer than `fewest_watches` says.

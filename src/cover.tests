@@ -1,6 +1,5 @@
 import random
 import ./plain_cover { plain_best }
-import ./spans { merge }
 
 const top = u64.max_value()
 
@@ -29,6 +28,12 @@ test "all of memory can be covered" {
   expect planned(limits, [(0, top)]) == "0x0+{u64(1) << 63} 0x8000000000000000+{u64(1) << 63}"
   expect planned(limits, [(0, 0), (top, top)]) == "0x0+1 0xffffffffffffffff+1"
   expect fewest_watches([Span { first: 0, last: top }], 1) == i128(top) + 1
+}
+
+test "spans are widened to whole blocks, up to the top of memory" {
+  parts: List<(u64, u64)> = [(1, 2), (5, 5), (15, 16), (top, top)]
+  expect widened(parts.map(((first, last)) => Span { first, last }), 8)
+    == [Span { first: 0, last: 23 }, Span { first: top - 7, last: top }]
 }
 
 // Plans for the bytes at `base + needed[i]`, and compares that with the plain version.

@@ -3,7 +3,7 @@
 part watcher_sharing, watcher_terms, proofs/reports
 
 import ./cover { Limits, Planner, Watch, fewest_watches, is_allowed, is_cover, is_watched }
-import ./cover { none_takes_fewer }
+import ./cover { none_takes_fewer, widened }
 import ./machine { Machine, is_modeled, memory_of, watches_of }
 import ./memory { Memory }
 import ./path { BadPath, parse }
