@@ -19,7 +19,8 @@ pub fn start(limits: Limits, base: u64, size: Size) -> (Watcher, Simulator) {
   (Watcher(limits), Simulator(limits, base, size))
 }
 
-pub type Command = watch(Text) | unwatch(PathId) | resume(PathId) | refresh
+// Each Bool says whether the path may step.
+pub type Command = watch(Text, Bool) | unwatch(PathId) | resume(PathId, Bool) | refresh
 
 // No command of the user's puts a watcher out of step, whether or not it's refused.
 pub fn obey(edit watcher: Watcher, edit machine: any Machine, symbols: Symbols, command: Command) {
@@ -29,14 +30,15 @@ pub fn obey(edit watcher: Watcher, edit machine: any Machine, symbols: Symbols, 
   claim memory_of(machine) == memory
 
   match command {
-    :watch(text) => _ = watcher.watch(edit machine, symbols, text) catch _ {}
+    :watch(text, may_step) => _ = watcher.watch(edit machine, symbols, text, may_step) catch _ {}
     :unwatch(id) => _ = watcher.unwatch(edit machine, id)
-    :resume(id) => _ = watcher.resume(edit machine, id) catch _ {}
+    :resume(id, may_step) => _ = watcher.resume(edit machine, id, may_step) catch _ {}
     :refresh => _ = watcher.refresh(edit machine)
   }
 }
 
-// A watcher that only hears of the writes that trap still reports every change, and nothing else.
+// A watcher that only hears of the writes that trap, unless it needs stepping, still reports every
+// change, and nothing else.
 pub fn hear_of_write(
   edit watcher: Watcher,
   edit machine: any Machine,
@@ -59,7 +61,10 @@ pub fn hear_of_write(
     }
   }
 
-  if has_trapped { return watcher.after_write(edit machine, address, size) }
+  if has_trapped or watcher.needs_stepping() {
+    return watcher.after_write(edit machine, address, size)
+  }
+
   prove every before: Memory {
     if is_in_step(watcher, machine, before)
         and before.is_written_in(after, address, address + size)
@@ -88,7 +93,7 @@ pub fn write(
       and watcher.has_caught_up(old watcher, before, memory_of(machine), result)
   }
 
-  if machine.write(address, bytes) {
+  if machine.write(address, bytes) or watcher.needs_stepping() {
     return watcher.after_write(edit machine, address, bytes.size)
   }
 
@@ -105,7 +110,7 @@ pub fn write(
   []
 }
 
-pub type Call = after_write(u64, Size) | refresh | resume(PathId) | unwatch(PathId)
+pub type Call = after_write(u64, Size) | refresh | resume(PathId, Bool) | unwatch(PathId)
 
 // Whatever a machine gives for its memory, with or without a model, none of these panics unless the
 // machine does. That leaves out running out of stack, but the planner's tree has at most 65 levels,
@@ -116,7 +121,7 @@ pub fn survive(edit watcher: Watcher, edit machine: any Machine, call: Call) {
   match call {
     :after_write(address, size) => _ = watcher.after_write(edit machine, address, size)
     :refresh => _ = watcher.refresh(edit machine)
-    :resume(id) => _ = watcher.resume(edit machine, id) catch _ {}
+    :resume(id, may_step) => _ = watcher.resume(edit machine, id, may_step) catch _ {}
     :unwatch(id) => _ = watcher.unwatch(edit machine, id)
   }
 }

@@ -39,6 +39,10 @@ pub spec fn is_allowed(watches: [Watch], limits: Limits) -> Bool {
     and every watch in watches { limits.min_size <= watch.size <= limits.max_size }
 }
 
+pub spec fn all_have_size(watches: [Watch], size: WatchSize) -> Bool {
+  every watch in watches { watch.size == size }
+}
+
 pub spec fn is_cover(watches: [Watch], spans: [Span]) -> Bool {
   every address: u64 {
     if covers(spans, address) { is_watched(watches, address) }
@@ -69,9 +73,42 @@ pub fn fewest_watches(spans: [Span], max_size: WatchSize) -> i128 {
 // Rounds some spans out to the largest blocks that they touch. Those take just as many watches, and
 // there are no more of them than that.
 pub fn widened(spans: [Span], max_size: WatchSize) -> List<Span> {
+  proved require is_merged(spans)
+  claim never panics
+  claim is_merged(result) and fewest_watches(result, max_size) <= fewest_watches(spans, max_size)
+  claim every address: u64 {
+    if covers(spans, address) { covers(result, address) }
+  }
+
+  claim every watches: List<Watch> {
+    if all_have_size(watches, max_size) and is_cover(watches, spans) { is_cover(watches, result) }
+  }
+
   low_bits = max_size - 1
   var blocks = spans.map(span => Span { first: span.first & ~low_bits, last: span.last | low_bits })
+  spec rounded = blocks
+  prove every at, span in spans {
+    rounded[at].holds(span)
+      and region(rounded[at].first, max_size) == region(span.first, max_size)
+      and region(rounded[at].last, max_size) == region(span.last, max_size)
+  } by {
+    rounds_to_regions(span.first, max_size)
+    rounds_to_regions(span.last, max_size)
+  }
+
   merge(edit blocks)
+  prove every at: u64 {
+    if is_touched(blocks, max_size, at) { is_touched(spans, max_size, at) }
+  } by {
+    part_touches_no_more(blocks, rounded, max_size, at)
+  }
+
+  prove every watches: List<Watch> {
+    if all_have_size(watches, max_size) and is_cover(watches, spans) { is_cover(watches, blocks) }
+  } by {
+    regions_are_watched(spans, blocks, max_size, watches)
+  }
+
   blocks
 }
 

@@ -1,9 +1,10 @@
 // Shares a machine's few watches among the paths that a user has asked for.
 
-part watcher_sharing, watcher_terms, proofs/reports
+part watcher_sharing, watcher_terms, proofs/reports, proofs/sharing
 
 import ./cover { Limits, Planner, Watch, fewest_watches, is_allowed, is_cover, is_watched }
-import ./cover { none_takes_fewer, widened }
+import ./cover { WatchSize, all_have_size, enlarged, enlarging_loses_nothing, none_takes_fewer }
+import ./cover { part_takes_no_more, widened }
 import ./machine { Machine, is_modeled, memory_of, watches_of }
 import ./memory { Memory }
 import ./path { BadPath, parse }
@@ -92,9 +93,14 @@ pub type Watcher {
   sharing: Sharing,
 }
   claim is_merged(@needs) and are_needs_of(@needs, @entries)
-  // Each byte that an active path depends on is watched, by watches that the machine can take.
+  // Each byte that an active plain path depends on is watched, by watches that the machine can
+  // take.
   claim is_cover(@watches, @needs) and is_allowed(@watches, @planner.limits)
+  // So is each that a path which may step depends on, unless it's stepped for lack of room.
+  claim @sharing.is_right_for(@entries, @needs, @watches, @planner.limits)
   claim every entry in @entries { entry.state != :moved }
+  // A path that may step is never suspended.
+  claim are_active_if_may_step(@entries)
   claim every entry in @entries {
     @last_address <= entry.tracker.subject.architecture.last_address()
   }
@@ -139,11 +145,12 @@ pub fn Watcher.watch(
     identical(self, old self) and identical(machine, old machine)
   }
 
+  claim if may_step { never fails NoRoom(_) }
   claim (fails BadPath(_)) == (parse(symbols, text) fails _)
-  claim if succeeds { @adds_path(old self, result, text) }
+  claim if succeeds { @adds_path(old self, result, text, may_step) }
 
-  // The new path is the one that was asked for, and it's refused only if it can't be covered or
-  // is too large.
+  // The new path is the one that was asked for, and it's refused only if it's too large, or is
+  // plain and can't be covered along with the other plain ones.
   claim if parse(symbols, text) returns parsed
       and symbols.size_of(parsed.type) returns target_size
       and symbols.mask(parsed.type) returns bits
@@ -155,7 +162,7 @@ pub fn Watcher.watch(
       @entries.last() is some(entry)
         and entry.tracker.subject == subject
         and target_size <= @max_target_size
-        and data_size <= most_covered
+        and (may_step or data_size <= most_covered)
         and (not is_modeled(machine) or entry.tracker.is_current(memory))
     } else if fails TooLarge(_) {
       target_size > @max_target_size
@@ -180,6 +187,7 @@ pub fn Watcher.watch(
   if not may_step { refuse_excess(mask.count(bits => bits != 0), limits) }
 
   tracker = Tracker(machine, symbols.architecture, path, mask)
+  proof none_takes_fewer(@needs, limits, @watches)
   if not may_step { @needs = needs_with(@needs, tracker, limits) }
   @last_address = min(@last_address, symbols.architecture.last_address())
   @last_id += 1
@@ -227,6 +235,7 @@ pub fn Watcher.resume(
     identical(self, old self) and identical(machine, old machine)
   }
 
+  claim if may_step { never fails NoRoom(_) }
   claim (fails UnknownPath) == not (old @entries).any(entry => entry.id == id)
   claim @last_id == old @last_id and @planner.limits == old @planner.limits
   claim @entries.size == old @entries.size and every at, was in old @entries {
@@ -234,6 +243,7 @@ pub fn Watcher.resume(
       @entries[at] == was and (was.id != id or (succeeds and result is none))
     } else if succeeds {
       @entries[at].resumes(was, result)
+        and @entries[at].may_step == may_step
         and (not is_modeled(machine) or @entries[at].tracker.is_current(memory))
     } else {
       subject = was.tracker.subject
@@ -248,6 +258,7 @@ pub fn Watcher.resume(
   // This works on a copy, so that a failure doesn't swallow a change.
   var tracker = copy @entries[at].tracker
   update = tracker.reload(machine)
+  proof none_takes_fewer(@needs, @planner.limits, @watches)
   if not may_step { @needs = needs_with(@needs, tracker, @planner.limits) }
   @entries[at].tracker = tracker
   @entries[at].state = :active
@@ -266,11 +277,33 @@ pub fn Watcher.is_active(self, id: PathId) -> Bool {
 }
 
 // Whether a path is active but off the watches, so that a write can change it without a trap.
-pub fn Watcher.is_stepped(self, id: PathId) -> Bool { @sharing.stepped.has(id) }
+pub fn Watcher.is_stepped(self, id: PathId) -> Bool {
+  // The debugger is never asked to step needlessly, or for a plain path.
+  claim if result {
+    any at, entry in @entries {
+      entry.id == id
+        and entry.may_step
+        and has_no_room_left(@entries, at, @needs, @sharing.stepped, @planner.limits)
+    }
+  }
+
+  // Nor is it ever left waiting for a trap that can't come.
+  claim result or every entry in @entries {
+    entry.id != id or entry.state != :active or every address: u64 {
+      if entry.tracker.needs(address) { is_watched(@watches, address) }
+    }
+  }
+
+  @sharing.stepped.has(id)
+}
 
 // Whether any path is stepped. While one is, call `after_write` after every write, trapped or not.
 // Any call that edits the watcher can change the answer.
-pub fn Watcher.needs_stepping(self) -> Bool { not @sharing.stepped.is_empty() }
+pub fn Watcher.needs_stepping(self) -> Bool {
+  claim result == any entry in @entries { @is_stepped(entry.id) }
+
+  not @sharing.stepped.is_empty()
+}
 
 // Returns the value of an active path, or none for any other.
 pub fn Watcher.value(self, id: PathId) -> Value? {
@@ -331,7 +364,7 @@ pub fn Watcher.after_write(
   @catch_up(edit machine, written)
 }
 
-// A write that doesn't trap leaves nothing to report.
+// While no path is stepped, a write that doesn't trap leaves nothing to report.
 pub proof fn untrapped_write_changes_nothing(
   watcher: Watcher,
   before: Memory,
@@ -339,6 +372,7 @@ pub proof fn untrapped_write_changes_nothing(
   from: Int,
   to: Int,
 ) {
+  require not watcher.needs_stepping()
   require watcher.is_current(before) and before.is_written_in(after, from, to)
   require every address: u64 {
     if from <= address < to { not is_watched(watcher.watches, address) }
@@ -374,13 +408,16 @@ fn Watcher.catch_up(edit self, edit machine: any Machine, written: Span) -> List
     }
   }
 
+  spec earlier = @entries
   var reports = List<Report>()
-  if update_entries(edit @entries, machine, written, edit reports) {
-    make_room(edit @entries, edit @needs, @planner.limits, proof_only(@watches), edit reports)
-    notices = @sharing.update(edit machine, edit @planner, @entries, @needs, edit @watches)
-    reports.append(notices)
+  if not update_entries(edit @entries, machine, written, edit reports) {
+    proof stays_right(@sharing, @entries, earlier, @needs, @watches, @planner.limits)
+    return reports
   }
 
+  make_room(edit @entries, edit @needs, @planner.limits, proof_only(@watches), edit reports)
+  notices = @sharing.update(edit machine, edit @planner, @entries, @needs, edit @watches)
+  reports.append(notices)
   reports
 }
 
@@ -395,7 +432,7 @@ fn update_entries(
   proved require reports.is_empty() and is_in_order(entries)
   claim are_updated(entries, old entries, entries.size, written, machine)
   claim are_changes(reports, entries, old entries, entries.size)
-  claim result or every at, entry in entries { entry.state == (old entries)[at].state }
+  claim result or every at, entry in entries { not entry.has_moved_since((old entries)[at]) }
 
   var has_any_moved = false
   for at, edit entry in entries {
@@ -430,7 +467,7 @@ fn make_room(
     if is_needed(entries, address) { is_watched(_watches, address) }
   }
 
-  proved require is_in_order(entries)
+  proved require is_in_order(entries) and are_active_if_may_step(entries)
   proved require are_in_order(reports) and every report in reports { report is :changed(_) }
   claim adds_suspensions(reports, old reports, entries, old entries, entries.size, needs, limits)
   claim is_merged(needs) and are_needs_of(needs, entries)

@@ -20,6 +20,16 @@ fn Sharing.update(
   plain_needs: [Span],
   edit watches: List<Watch>,
 ) -> List<Report> {
+  proved require is_in_order(entries) and are_active_if_may_step(entries)
+  proved require is_merged(plain_needs) and are_needs_of(plain_needs, entries)
+  proved require fewest_watches(plain_needs, planner.limits.max_size) <= planner.limits.slots
+  proved require every entry in entries { entry.may_step or not @stepped.has(entry.id) }
+  claim planner.limits == old planner.limits
+  claim is_cover(watches, plain_needs) and is_allowed(watches, planner.limits)
+  claim @is_right_for(entries, plain_needs, watches, planner.limits)
+  claim keeps_machine(old machine, old watches, machine, watches)
+  claim are_notices(result) and gives_notices(result, entries, old @stepped, @stepped)
+
   // A debugger that never allows stepping doesn't pay for gathering its needs again.
   if not entries.any(entry => entry.may_step) {
     @may_step_needs.clear()
@@ -46,11 +56,36 @@ fn choose_stepped(
   was_stepped: Set<PathId>,
   edit notices: List<Report>,
 ) -> Set<PathId> {
+  proved require is_in_order(entries) and notices.is_empty()
+  proved require is_merged(plain_needs)
+    and fewest_watches(plain_needs, limits.max_size) <= limits.slots
+  proved require every entry in entries { entry.may_step or not was_stepped.has(entry.id) }
+  claim need_stepping(result, entries, plain_needs, limits)
+  claim are_notices(notices) and gives_notices(notices, entries, was_stepped, result)
+
+  // The others fit.
+  claim every needs: List<Span> {
+    if is_merged(needs) and every address: u64 {
+      if covers(needs, address) {
+        is_taken(entries, entries.size, plain_needs, result, address)
+      }
+    } {
+      fewest_watches(needs, limits.max_size) <= limits.slots
+    }
+  }
+
   // Keeping only whole blocks keeps this list short, however many paths share them.
   var taken = widened(plain_needs, limits.max_size), stepped = Set<PathId>()
-  for entry in entries {
+  for at, entry in entries {
+    invariant is_merged(taken) and fewest_watches(taken, limits.max_size) <= limits.slots
+    invariant is_room_taken(taken, entries, at, plain_needs, stepped, limits.max_size)
+    invariant need_stepping(stepped, entries, plain_needs, limits)
+    invariant every later in at..entries.size { not stepped.has(entries[later].id) }
+    invariant are_notices(notices) and gives_notices(notices, entries[..at], was_stepped, stepped)
+
     if not entry.may_step { continue }
     needs = needs_with(taken, entry.tracker, limits) catch reason {
+      proof blocks_crowd_out_no_more(taken, entries, at, plain_needs, stepped, limits)
       stepped.add(entry.id)
       if not was_stepped.has(entry.id) { notices.push(entry.notice(reason)) }
       continue
@@ -58,6 +93,16 @@ fn choose_stepped(
 
     taken = widened(needs, limits.max_size)
     if was_stepped.has(entry.id) { notices.push(entry.notice(none)) }
+  }
+
+  prove every needs: List<Span> {
+    if is_merged(needs) and every address: u64 {
+      if covers(needs, address) { covers(taken, address) }
+    } {
+      fewest_watches(needs, limits.max_size) <= limits.slots
+    }
+  } by {
+    part_takes_no_more(needs, taken, limits.max_size)
   }
 
   stepped

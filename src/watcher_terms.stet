@@ -47,6 +47,7 @@ pub spec fn Watcher.has_caught_up(
       }
     })
     and @reports_suspensions(earlier, reports)
+    and gives_notices(reports, @entries, earlier.sharing.stepped, @sharing.stepped)
 }
 
 spec fn Entry.reading_in(self, memory: Memory) -> Reading {
@@ -76,11 +77,15 @@ spec fn Watcher.has_paths_of(self, earlier: Watcher) -> Bool {
 }
 
 spec fn Entry.is_same_request(self, other: Entry) -> Bool {
+  @is_same_path(other) and @may_step == other.may_step
+}
+
+spec fn Entry.is_same_path(self, other: Entry) -> Bool {
   @id == other.id and @text == other.text and @tracker.subject == other.tracker.subject
 }
 
 // Whether each path that's no longer active is reported, and each that's reported had moved to
-// where no watches could cover it along with the paths that are still active.
+// where no watches could cover it along with the plain paths that are still active.
 spec fn Watcher.reports_suspensions(self, earlier: Watcher, reports: [Report]) -> Bool {
   @entries.size == earlier.entries.size
     and (every at, entry in @entries {
@@ -111,7 +116,29 @@ spec fn Entry.is_crowded_out(self, suspension: Suspension, needs: [Span], limits
     and has_no_room(needs, @tracker.subject, @tracker.sight(), limits)
 }
 
-// Whether the changes come first, and each kind is in order of id. So nothing is said twice.
+// Whether there's a notice for just the paths that have gone on or off the watches, which says
+// which.
+spec fn gives_notices(
+  reports: [Report],
+  entries: [Entry],
+  was_stepped: Set<PathId>,
+  stepped: Set<PathId>,
+) -> Bool {
+  (every entry in entries {
+    stepped.has(entry.id) == was_stepped.has(entry.id)
+      or any report in reports { report is :notice(notice) and notice.id == entry.id }
+  })
+    and every report in reports {
+      if report is :notice(notice) {
+        stepped.has(notice.id) != was_stepped.has(notice.id)
+          and stepped.has(notice.id) == (notice.reason is not none)
+          and any entry in entries { entry.id == notice.id and entry.text == notice.path }
+      }
+    }
+}
+
+// Whether the changes come first, then the suspensions and then the notices, and each kind is in
+// order of id. So nothing is said twice.
 spec fn are_in_order(reports: [Report]) -> Bool {
   every j in 0..reports.size {
     every i in 0..j { comes_before(reports[i], reports[j]) }
@@ -119,7 +146,15 @@ spec fn are_in_order(reports: [Report]) -> Bool {
 }
 
 spec fn comes_before(a: Report, b: Report) -> Bool {
-  if (a is :changed(_)) == (b is :changed(_)) { id_in(a) < id_in(b) } else { a is :changed(_) }
+  if rank_of(a) == rank_of(b) { id_in(a) < id_in(b) } else { rank_of(a) < rank_of(b) }
+}
+
+spec fn rank_of(report: Report) -> Int {
+  match report {
+    :changed(_) => 0
+    :suspended(_) => 1
+    :notice(_) => 2
+  }
 }
 
 spec fn id_in(report: Report) -> PathId {
@@ -131,7 +166,7 @@ spec fn id_in(report: Report) -> PathId {
 }
 
 // Whether it has an earlier watcher's paths as they were, and then an active one with the next id.
-spec fn Watcher.adds_path(self, earlier: Watcher, id: PathId, text: Str) -> Bool {
+spec fn Watcher.adds_path(self, earlier: Watcher, id: PathId, text: Str, may_step: Bool) -> Bool {
   id == earlier.last_id + 1
     and @last_id == id
     and @planner.limits == earlier.planner.limits
@@ -139,25 +174,109 @@ spec fn Watcher.adds_path(self, earlier: Watcher, id: PathId, text: Str) -> Bool
     and @entries == earlier.entries + [entry]
     and entry.id == id
     and entry.text == text
+    and entry.may_step == may_step
     and entry.state == :active
 }
 
 // Whether this is an earlier entry made active, and `missed` is just how its value has changed.
 spec fn Entry.resumes(self, earlier: Entry, missed: Change?) -> Bool {
   (before, after) = (earlier.tracker.reading(), @tracker.reading())
-  @is_same_request(earlier) and @state == :active and match missed {
+  @is_same_path(earlier) and @state == :active and match missed {
     none => not is_change(before, after)
     some(change) => is_change(before, after) and @is_told_by(change, before, after)
   }
 }
 
-// Whether an active path depends on an address.
+// Whether an active plain path depends on an address.
 spec fn is_needed(entries: [Entry], address: u64) -> Bool {
-  any entry in entries { entry.state == :active and entry.tracker.needs(address) }
+  any entry in entries {
+    entry.state == :active and not entry.may_step and entry.tracker.needs(address)
+  }
 }
 
 spec fn are_needs_of(needs: [Span], entries: [Entry]) -> Bool {
   every address: u64 { covers(needs, address) == is_needed(entries, address) }
+}
+
+spec fn are_active_if_may_step(entries: [Entry]) -> Bool {
+  every entry in entries { not entry.may_step or entry.state == :active }
+}
+
+// Whether each path that may step is either covered by the watches, or stepped for lack of room.
+spec fn Sharing.is_right_for(
+  self,
+  entries: [Entry],
+  plain_needs: [Span],
+  watches: [Watch],
+  limits: Limits,
+) -> Bool {
+  is_merged(@may_step_needs)
+    and (every address: u64 {
+      covers(@may_step_needs, address)
+        == any entry in entries { entry.may_step and entry.tracker.needs(address) }
+    })
+    and (every entry in entries {
+      not entry.may_step or @stepped.has(entry.id) or every address: u64 {
+        if entry.tracker.needs(address) { is_watched(watches, address) }
+      }
+    })
+    and need_stepping(@stepped, entries, plain_needs, limits)
+}
+
+// Whether each of some paths may step, and has no room.
+spec fn need_stepping(
+  stepped: Set<PathId>,
+  entries: [Entry],
+  plain_needs: [Span],
+  limits: Limits,
+) -> Bool {
+  (every id in stepped {
+    any entry in entries { entry.id == id and entry.may_step }
+  })
+    and every at, entry in entries {
+      if stepped.has(entry.id) { has_no_room_left(entries, at, plain_needs, stepped, limits) }
+    }
+}
+
+// Whether no watches that the machine can take would cover entry `at` along with the plain paths,
+// and the older ones that aren't stepped.
+spec fn has_no_room_left(
+  entries: [Entry],
+  at: Int,
+  plain_needs: [Span],
+  stepped: Set<PathId>,
+  limits: Limits,
+) -> Bool {
+  every watches: List<Watch> {
+    not (is_allowed(watches, limits) and covers_in_turn(watches, entries, at, plain_needs, stepped))
+  }
+}
+
+spec fn covers_in_turn(
+  watches: [Watch],
+  entries: [Entry],
+  at: Int,
+  plain_needs: [Span],
+  stepped: Set<PathId>,
+) -> Bool {
+  0 <= at < entries.size and every address: u64 {
+    if entries[at].tracker.needs(address) or is_taken(entries, at, plain_needs, stepped, address) {
+      is_watched(watches, address)
+    }
+  }
+}
+
+// Whether a plain path depends on an address, or one before entry `at` that isn't stepped.
+spec fn is_taken(
+  entries: [Entry],
+  at: Int,
+  plain_needs: [Span],
+  stepped: Set<PathId>,
+  address: u64,
+) -> Bool {
+  covers(plain_needs, address) or any older, entry in entries {
+    older < at and entry.may_step and not stepped.has(entry.id) and entry.tracker.needs(address)
+  }
 }
 
 spec fn is_in_order(entries: [Entry]) -> Bool {

@@ -102,3 +102,97 @@ proof fn touched_is_watched(spans: [Span], limits: Limits, watches: [Watch], at:
     }
   }
 }
+
+// Leaving out some bytes never makes the rest take more watches.
+pub proof fn part_takes_no_more(fewer: [Span], more: [Span], size: WatchSize) {
+  require is_merged(fewer), is_merged(more)
+  require every address: u64 {
+    if covers(fewer, address) { covers(more, address) }
+  }
+
+  claim fewest_watches(fewer, size) <= fewest_watches(more, size)
+
+  prove every at in 0..region(u64.max_value(), size) + 1 {
+    if is_touched(fewer, size, at) { is_touched(more, size, at) }
+  } by {
+    part_touches_no_more(fewer, more, size, at)
+  }
+}
+
+proof fn part_touches_no_more(fewer: [Span], more: [Span], size: WatchSize, at: Int) {
+  require every address: u64 {
+    if covers(fewer, address) { covers(more, address) }
+  }
+
+  require is_touched(fewer, size, at)
+  claim is_touched(more, size, at)
+
+  if fewer.first_where(span => region(span.first, size) <= at <= region(span.last, size))
+      is some(span) {
+    address = first_in_region(span, size, u64(at))
+    prove covers(fewer, address)
+    prove covers(more, address)
+  }
+}
+
+proof fn rounds_to_regions(address: u64, size: WatchSize) {
+  claim region(address & ~u64(size - 1), size) == region(address, size)
+  claim region(address | u64(size - 1), size) == region(address, size)
+
+  region_by_mask(address & ~u64(size - 1), address, size)
+  region_by_mask(address | u64(size - 1), address, size)
+}
+
+proof fn largest_watch_is_region(watch: Watch, address: u64) {
+  claim (watch.address <= address < watch.address + watch.size)
+    == (region(address, watch.size) == region(watch.address, watch.size))
+
+  region_by_mask(address, watch.address, watch.size)
+}
+
+// Watches of the largest size that cover some spans cover each region that those touch.
+proof fn regions_are_watched(spans: [Span], blocks: [Span], size: WatchSize, watches: [Watch]) {
+  require all_have_size(watches, size), is_cover(watches, spans)
+  require every at: u64 {
+    if is_touched(blocks, size, at) { is_touched(spans, size, at) }
+  }
+
+  claim is_cover(watches, blocks)
+
+  prove every address: u64 {
+    if covers(blocks, address) { is_watched(watches, address) }
+  } by {
+    at = region(address, size)
+    prove is_touched(blocks, size, u64(at))
+    touched_is_watched(spans, Limits { slots: watches.size, max_size: size }, watches, at)
+    if watches.first_where(watch => region(watch.address, size) == at) is some(watch) {
+      largest_watch_is_region(watch, address)
+    }
+  }
+}
+
+pub spec fn enlarged(watches: [Watch], size: WatchSize) -> [Watch] {
+  watches.map(watch => Watch { address: watch.address & ~u64(size - 1), size })
+}
+
+pub proof fn enlarging_loses_nothing(watches: [Watch], limits: Limits) {
+  spec larger = enlarged(watches, limits.max_size)
+
+  require is_allowed(watches, limits)
+
+  claim is_allowed(larger, limits) and all_have_size(larger, limits.max_size)
+  claim every address: u64 {
+    if is_watched(watches, address) { is_watched(larger, address) }
+  }
+
+  prove every address: u64 {
+    if is_watched(watches, address) { is_watched(larger, address) }
+  } by {
+    if watches.find_where(watch => watch.address <= address < watch.address + watch.size)
+        is some(at) {
+      watch_is_in_one_region(watches[at], limits.max_size, address)
+      rounds_to_regions(watches[at].address, limits.max_size)
+      largest_watch_is_region(larger[at], address)
+    }
+  }
+}

@@ -3,17 +3,18 @@
 part of watcher
 
 // Whether this is the same request as an earlier entry. Only an active one is followed again, and
-// it's marked as moved unless it's where it was.
+// a plain one is marked as moved unless it's where it was.
 spec fn Entry.is_update_of(self, earlier: Entry) -> Bool {
   if earlier.state != :active { return self == earlier }
   @is_same_request(earlier)
-    and @state == if @has_moved_since(earlier) { State.moved } else { :active }
+    and @state == if not @may_step and @has_moved_since(earlier) { State.moved } else { :active }
 }
 
 // Whether this is an earlier entry, made active or suspended if it had moved.
 spec fn Entry.is_settled_from(self, earlier: Entry) -> Bool {
   @id == earlier.id
     and @text == earlier.text
+    and @may_step == earlier.may_step
     and @tracker == earlier.tracker
     and if earlier.state == :moved { @state != :moved } else { @state == earlier.state }
 }
@@ -100,7 +101,9 @@ spec fn Watcher.is_missed_by(self, before: Memory, after: Memory, from: Int, to:
     entry.state != :active or entry.tracker.subject.is_write(before, after, from, to)
   })
     and every address: u64 {
-      if from <= address < to { not covers(@needs, address) }
+      if from <= address < to {
+        not covers(@needs, address) and not covers(@sharing.may_step_needs, address)
+      }
     }
 }
 
