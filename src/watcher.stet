@@ -3,7 +3,7 @@
 part watcher_sharing, watcher_terms, proofs/reports, proofs/sharing
 
 import ./cover { Limits, Planner, Watch, fewest_watches, is_allowed, is_cover, is_watched }
-import ./cover { WatchSize, all_have_size, enlarged, enlarging_loses_nothing, none_takes_fewer }
+import ./cover { WatchSize, all_have_size, enlarging_loses_nothing, none_takes_fewer }
 import ./cover { part_takes_no_more, widened }
 import ./machine { Machine, is_modeled, memory_of, watches_of }
 import ./memory { Memory }

@@ -78,6 +78,8 @@ fn choose_stepped(
   var taken = widened(plain_needs, limits.max_size), stepped = Set<PathId>()
   for at, entry in entries {
     invariant is_merged(taken) and fewest_watches(taken, limits.max_size) <= limits.slots
+
+    // The blocks stand for just the bytes of the paths that have room so far.
     invariant is_room_taken(taken, entries, at, plain_needs, stepped, limits.max_size)
     invariant need_stepping(stepped, entries, plain_needs, limits)
     invariant every later in at..entries.size { not stepped.has(entries[later].id) }

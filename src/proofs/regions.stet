@@ -131,7 +131,6 @@ proof fn part_touches_no_more(fewer: [Span], more: [Span], size: WatchSize, at: 
       is some(span) {
     address = first_in_region(span, size, u64(at))
     prove covers(fewer, address)
-    prove covers(more, address)
   }
 }
 
@@ -139,15 +138,12 @@ proof fn rounds_to_regions(address: u64, size: WatchSize) {
   claim region(address & ~u64(size - 1), size) == region(address, size)
   claim region(address | u64(size - 1), size) == region(address, size)
 
-  region_by_mask(address & ~u64(size - 1), address, size)
   region_by_mask(address | u64(size - 1), address, size)
 }
 
 proof fn largest_watch_is_region(watch: Watch, address: u64) {
   claim (watch.address <= address < watch.address + watch.size)
     == (region(address, watch.size) == region(watch.address, watch.size))
-
-  region_by_mask(address, watch.address, watch.size)
 }
 
 // Watches of the largest size that cover some spans cover each region that those touch.
@@ -163,7 +159,6 @@ proof fn regions_are_watched(spans: [Span], blocks: [Span], size: WatchSize, wat
     if covers(blocks, address) { is_watched(watches, address) }
   } by {
     at = region(address, size)
-    prove is_touched(blocks, size, u64(at))
     touched_is_watched(spans, Limits { slots: watches.size, max_size: size }, watches, at)
     if watches.first_where(watch => region(watch.address, size) == at) is some(watch) {
       largest_watch_is_region(watch, address)

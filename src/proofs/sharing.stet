@@ -43,9 +43,7 @@ proof fn blocks_crowd_out_no_more(
       not covers_in_turn(watches, entries, at, plain_needs, stepped)
     }
   } by {
-    larger = enlarged(watches, limits.max_size)
     enlarging_loses_nothing(watches, limits)
-    if covers_in_turn(watches, entries, at, plain_needs, stepped) { prove is_cover(larger, taken) }
   }
 }
 
