@@ -158,9 +158,29 @@ proof fn regions_are_watched(spans: [Span], blocks: [Span], size: WatchSize, wat
   prove every address: u64 {
     if covers(blocks, address) { is_watched(watches, address) }
   } by {
-    at = region(address, size)
-    touched_is_watched(spans, Limits { slots: watches.size, max_size: size }, watches, at)
-    if watches.first_where(watch => region(watch.address, size) == at) is some(watch) {
+    at = u64(region(address, size))
+
+    // Something else that's needed is in the same region.
+    prove is_touched(blocks, size, at)
+    region_is_watched(spans, size, watches, address)
+  }
+}
+
+proof fn region_is_watched(spans: [Span], size: WatchSize, watches: [Watch], address: u64) {
+  spec at = region(address, size)
+
+  require all_have_size(watches, size), is_cover(watches, spans), is_touched(spans, size, at)
+
+  claim is_watched(watches, address)
+
+  if spans.first_where(span => region(span.first, size) <= at <= region(span.last, size))
+      is some(span) {
+    // The watch on this needed byte takes in all of its region.
+    needed = first_in_region(span, size, u64(at))
+    prove covers(spans, needed)
+    if watches.first_where(watch => watch.address <= needed < watch.address + watch.size)
+        is some(watch) {
+      largest_watch_is_region(watch, needed)
       largest_watch_is_region(watch, address)
     }
   }
