@@ -1,7 +1,8 @@
 # watchpath
 Turns a debugger's requests to watch named fields, such as `current->owner->status`, into the few
 aligned address watches that a machine has. It covers the field and each link on the way to it, moves
-the watches when a link changes, and reports old and new values. It does no input or output itself.
+the watches when a link changes, and reports old and new values. When the watches run out, a path can
+be kept up by stepping. It does no input or output itself.
 
 Add it to a project with `stet add PATH/TO/THIS/FOLDER debug/watchpath`.
 
@@ -14,13 +15,14 @@ fn main() {
   symbols.add_record("Job", 8, [Field { name: "owner", offset: 0, type: :pointer(:record("User")) }])
   symbols.add_variable("job", 0x100, :record("Job"))
 
-  limits = Limits { slots: 4, max_size: 8 }
+  limits = Limits { slots: 1, max_size: 8 }
   var machine = Simulator(limits, 0x100, 256), watcher = Watcher(limits)
-  _ = watcher.watch(edit machine, symbols, "job.owner->status")
+  _ = watcher.watch(edit machine, symbols, "job.owner->status", may_step: true)
 
   // The program points job.owner at 0x140, and then sets that user's status.
   for (address, bytes) in [(u64(0x100), [u8(0x40), 1]), (0x142, [7, 0])] {
-    if machine.write(address, bytes) {
+    has_trapped = machine.write(address, bytes)
+    if has_trapped or watcher.needs_stepping() {
       for report in watcher.after_write(edit machine, address, bytes.size) {
         Console.print("{report}")
       }
@@ -30,26 +32,40 @@ fn main() {
 ```
 ```text
 job.owner->status changed from <null pointer> to 0
+job.owner->status needs stepping: it takes at least 2 watches, and the machine has 1
 job.owner->status changed from 0 to 7
 ```
+That's the loop that a debugger runs. On a real machine, ask `needs_stepping` each time before you let
+the program go on. If it's true, run one instruction and tell the watcher of each write. Otherwise run
+until a trap. A debugger that never passes `may_step` only has to tell of traps.
+
 demo/main.stet is a longer session, in which watches are merged and run out. Build it with
 `stet build demo/main.stet -o tmp/demo`, and run `tmp/demo`.
 
 ## The watcher
 | Call | What it does |
 |-|-|
-| `watch(edit machine, symbols, path)` | Starts to watch a path, and returns its id. Fails with `BadPath`, `NoRoom` or `TooLarge`. |
-| `after_write(edit machine, address, size)` | Call it after each write that traps. It moves the watches and returns reports. If there are none, let the program go on. |
+| `watch(edit machine, symbols, path, may_step: false)` | Starts to watch a path, and returns its id. Fails with `BadPath`, `NoRoom` or `TooLarge`. |
+| `after_write(edit machine, address, size)` | Call it after each write that traps, and after every write while a path is stepped. It moves the watches and returns reports. If there are none, let the program go on. |
 | `refresh(edit machine)` | The same, for when you don't know what was written, or memory was mapped, unmapped or changed without a trap. |
-| `resume(edit machine, id)` | Watches a suspended path again, and returns any change that it missed. Fails with `NoRoom` or `UnknownPath`. |
+| `resume(edit machine, id, may_step: false)` | Watches a suspended path again, and returns any change that it missed. Fails with `NoRoom` or `UnknownPath`. |
 | `unwatch(edit machine, id)` | Forgets a path. |
+| `needs_stepping()`, `is_stepped(id)` | Say whether any path is stepped, and whether this one is. Any call above can change that. |
 | `value(id)`, `is_active(id)`, `watches` | Say how things stand. |
 
-A report is `:changed`, with the values before and after, or `:suspended`, when a path has moved to
-where the watches can't cover it. A suspended path isn't watched until you resume it. A value is a
-number, a pointer, the bytes of a record or an array with zeros for padding, or `:missing`, because
-of a null pointer, an index outside its array or unreadable memory. Gaining or losing a value is a
-change. Being redirected to an equal value isn't.
+A report is `:changed`, with the values before and after, `:suspended`, when a plain path has moved to
+where the watches can't cover it, or a `:notice` about stepping. They come in that order, and each
+kind from the oldest path to the newest. A suspended path isn't watched until you resume it. A value
+is a number, a pointer, the bytes of a record or an array with zeros for padding, or `:missing`,
+because of a null pointer, an index outside its array or unreadable memory. Gaining or losing a value
+is a change. Being redirected to an equal value isn't.
+
+**Stepping.** A path is *plain* unless you pass `may_step: true` to `watch`, or to `resume` while it's
+suspended. One that may step never gets `NoRoom`, and is never suspended. Plain paths get the watches
+first, and the others share what's left, oldest first. One that doesn't fit is *stepped*: it's still
+active, but takes no watch until there's room again. When a write or a refresh takes a path off the
+watches or puts it back, you get a `Notice`, whose `reason` is a `NoRoom` or none. `watch`, `resume`
+and `unwatch` give no notices.
 
 **Paths** are written as in C, with `.`, `->`, `*`, parentheses and `[]`. A dot also looks through a
 pointer. An index is a number or another path, as in `jobs[running].owner`, which is then watched too.
@@ -70,29 +86,39 @@ for this package's proofs, and you can leave it out.
 ## Speed
 These are from bench/main.stet, on one core, and include the simulated write.
 
-| A write to | 2 paths on 4 watches | 32 on 16 | 2,000 on 16 |
-|-|-:|-:|-:|
-| a neighbor | 12 ns | 14 ns | 23 ns |
-| a watched field | 80 ns | 160 ns | 6 µs |
-| a pointer along a path | 300 ns | 4 µs | 240 µs |
+| A write to | 2 paths on 4 watches | 32 on 16 | 2,000 on 16 | 3 that may step, on 4 | 2,000 that may step, on 16 |
+|-|-:|-:|-:|-:|-:|
+| a neighbor | 7 ns | 8 ns | 17 ns | 7 ns | 18 ns |
+| a watched field | 50 ns | 90 ns | 4 µs | 50 ns | 4 µs |
+| a pointer along a path | 220 ns | 3 µs | 190 µs | 400 ns | 330 µs |
 
 A path holds twice its target's size in memory, and a report copies both values. Padding adds to that,
 the more so the finer it is and the more watches there are. An 8 MiB array of padded 8-byte records
 takes about 60 MiB on 16 watches, and 290 MiB on 32. With 2-byte records, it's 160 MiB and 1 GiB. With
 the first of those being watched, a report takes 1.5 ms and a move about 20 ms.
 
+Padding costs a stepped path too, on any machine. A stepped 64 MiB array of padded 8-byte records takes
+about 700 MiB, and adds 0.25 s to each move of any path. With 2-byte records, it's 2.2 GiB and 0.85 s.
+Without padding, it adds nothing to another path's move.
+
 ## What's proved and what's tested
 **Proved,** for every path, memory and set of limits:
 - **Every change is reported, once,** with the right old and new values, even if it came from a
-  pointer or an index, and even though the watcher only hears of the writes that trap. `refresh` does
-  the same after any change at all, and `resume` returns the change that a path missed.
+  pointer or an index, and however often the path goes on and off the watches. The watcher only
+  has to hear of the writes that trap, unless it needs stepping. `refresh` does the same after any
+  change at all, and `resume` returns the change that a path missed.
 - **Nothing else is reported as a change.** A write to a neighbor or to padding, or one that leaves a
   value as it was, gives none.
-- **An active path is always covered.** One that stops being active is reported in that same call.
-  Only a path that has moved is suspended, and only if no choice of watches would cover it along with
-  the active ones. `watch` and `resume` fail with `NoRoom` only for that reason, or because the target
-  has more data than all the watches could cover. `watch` fails with `TooLarge` only for a target
-  that's over the limit, and never accepts one. If they fail, nothing changes.
+- **An active path is always covered or stepped.** One that stops being active is reported in that
+  same call. Only a plain path that has moved is suspended, and only if no choice of watches would
+  cover it along with the active plain ones. `watch` and `resume` fail with `NoRoom` only for a plain
+  path, and for that reason or because the target has more data than all the watches could cover. So
+  a path that may step never costs a plain one its watches. `watch` fails with `TooLarge` only for a
+  target that's over the limit, and never accepts one. If they fail, nothing changes.
+- **No path is stepped needlessly.** A stepped path is one that may step, and that no choice of watches
+  would cover along with the plain and older paths that are on the watches. `needs_stepping` is true
+  just when there's such a path. A write or a refresh gives one notice for each path that it takes off
+  the watches or puts back, which says which, and gives no others.
 - **The watches suit the machine** in number, size and alignment. No load is empty or runs past the
   last address.
 - **Nothing in memory makes it panic.** That covers all of `after_write`, `refresh`, `resume`,
@@ -109,20 +135,22 @@ told, are said plainly in src/trail.stet, src/sight.stet and src/watcher_terms.s
 - They take it that the machine loads what's in memory, keeps the watches that it's given, and traps
   on a write that overlaps one. That's proved of `Simulator`, and nothing checks it of yours. The
   machine also has to have the `Limits` that the watcher was given, or `Simulator` panics.
-- They take it that you call `after_write` after each trap, and `refresh` after memory is mapped,
-  unmapped or changed in any other way. `after_write` is also proved for a trapped write that maps in
-  just the bytes that it stores, unless some are a target's padding.
+- They take it that you call `after_write` after each trap and after every write while a path is
+  stepped, and `refresh` after memory is mapped, unmapped or changed in any other way. `after_write`
+  is also proved for a write that maps in just the bytes that it stores, unless some are a target's
+  padding.
 - What the machine is asked is proved where it's called, in `load_within` and `place_watches`. Only
   the tests would catch a bad call that was added elsewhere.
 - Running out of memory or stack isn't covered.
 
 **Checked on every call** of `watch`: that the target has some data, and a size that suits its type.
 
-**Only tested:** That the watches take the fewest bytes, that the older of two moved paths gets room
-first, the numbers in a `NoRoom`, and how reports print. tests/model.tests runs random writes,
+**Only tested:** That the watches take the fewest bytes and none for a stepped path, that the older of
+two moved plain paths gets room first, the numbers in a `NoRoom` or a notice, that a write to nothing
+that a path depends on reads no memory, and how reports print. tests/model.tests runs random writes,
 mappings and refreshes beside a plain model that works out every path after every step and tries every
-cover, with 16-, 32- and 64-bit pointers in both byte orders. Its machine fails the test if it's asked
-for anything that `Machine` rules out.
+cover, with and without stepping, and with 16-, 32- and 64-bit pointers in both byte orders. Its
+machine fails the test if it's asked for anything that `Machine` rules out.
 
 A program that imports this package proves some of the claims again for its own machine, which takes
 about half a minute the first time.

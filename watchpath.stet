@@ -2,7 +2,8 @@
 // them whenever a pointer along the path changes.
 //
 // Describe the program in a Symbols, let your machine meet the trait Machine, and ask a Watcher to
-// `watch` some paths. After each write that traps, call `after_write`, and show what it reports.
+// `watch` some paths. After each write that traps, and after every write while the watcher
+// `needs_stepping`, call `after_write`, and show what it reports.
 
 pub module
 
