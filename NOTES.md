@@ -1,11 +1,15 @@
 # Notes
 
 ## Open questions
-None.
+1. **What if the active plain paths don't fit in the watches that would be left?** The ticket doesn't
+   say, and it can't both take effect and keep those paths watched. For now the call is refused with
+   `NoRoom` and changes nothing, so the debugger has to forget a path or do without the breakpoint. The
+   other way is to suspend some paths, but then the call would have to choose them, and report them.
 
 ## Rules that must always hold
 A request can say that its path *may step*. Any other path is *plain*. These rules take it that I tell
-the watcher of each trap, and of every write while any path is stepped.
+the watcher of each trap, and of every write while any path is stepped. If I've *set aside* some of the
+machine's watches, "the watches" are those that are left.
 
 1. I never miss a change. If an active path's value changes, even because a pointer was redirected,
    I'm told the old and the new value, once. That write traps unless the path is stepped, and it
@@ -25,6 +29,9 @@ the watcher of each trap, and of every write while any path is stepped.
    along with the plain and older paths that are on the watches.
 8. A path that may step never costs a plain path its watches. Plain paths are accepted, refused,
    suspended and resumed just as if it weren't there, with the same numbers in their messages.
+9. The watcher never sets more watches than I've left it, from the moment that the call returns.
+10. If I set none aside, I get the same answers as if that weren't possible, as fast, and need no code
+    for it.
 
 ## Other rules
 ### Finding room
@@ -47,6 +54,13 @@ the watcher of each trap, and of every write while any path is stepped.
   is stepped. One that runs past the last address may have wrapped around, so it counts as touching
   everything.
 - The machine's watches are set only when they differ from the ones that it has.
+
+### Setting watches aside
+- When it's refused because the plain paths wouldn't fit, the `NoRoom` gives the fewest watches that
+  they take together, and the number that would have been left.
+- Only the bytes that a plain path depends on now have to fit. So one with a null pointer stays active,
+  and can be resumed, even if its target has more data than the watches that are left could cover. It's
+  suspended when it gets that target.
 
 ### Paths and values
 - Addresses don't wrap around. A place that lies below 0 or past the last address is `<unreadable>`, so
