@@ -1,69 +1,11 @@
 // Paths that may step, as a debugger sees them.
 
-import watchpath { BadPath, Change, Field, Limits, NoRoom, Notice, PathId, Simulator, Symbols }
-import watchpath { TooLarge, Watcher }
+import watchpath { BadPath, Change, NoRoom, Notice, TooLarge }
 import ../src/sample { pointer }
-import ../src/strict_machine { StrictMachine }
+import ./debugger { Debugger, buffer, current, guest, guest_job, root, root_job, status, text }
 
-const current: u64 = 0x100
-const text: u64 = 0x108
-const root_job: u64 = 0x140
-const guest_job: u64 = 0x150
-const root: u64 = 0x200
-const guest: u64 = 0x240
-const buffer: u64 = 0x300
-const status = "current->owner->status"
 const takes_five = "it takes at least 5 watches, and the machine has 4"
 const zeros = "bytes " + "00".repeat(64)
-
-type Debugger { machine: StrictMachine, symbols: Symbols, watcher: Watcher }
-
-fn Debugger.new(slots: Size = 4) -> Debugger {
-  var symbols = Symbols()
-  symbols.add_record("User", 16, [
-    Field { name: "status", offset: 0, type: :unsigned(1) },
-    Field { name: "quota", offset: 8, type: :unsigned(8) },
-  ])
-
-  symbols.add_record("Job", 8, [
-    Field { name: "owner", offset: 0, type: :pointer(:record("User")) },
-  ])
-  symbols.add_variable("current", current, :pointer(:record("Job")))
-  symbols.add_variable("text", text, :pointer(:array(:unsigned(1), 64)))
-  symbols.add_variable("root", root, :record("User"))
-  symbols.add_variable("guest", guest, :record("User"))
-  symbols.add_variable("buffer", buffer, :array(:unsigned(1), 64))
-
-  limits = Limits { slots, max_size: 8 }
-  var machine = StrictMachine { simulator: Simulator(limits, 0x100, 0x300) }
-  _ = machine.write(current, pointer(root_job))
-  _ = machine.write(root_job, pointer(root))
-  _ = machine.write(guest_job, pointer(guest))
-  _ = machine.write(root, [1])
-  _ = machine.write(guest, [2])
-  Debugger { machine, symbols, watcher: Watcher(limits) }
-}
-
-fn Debugger.watch(edit self, path: Str, may_step: Bool = false) -> PathId {
-  @watcher.watch(edit @machine, @symbols, path, may_step)
-}
-
-// Returns whether a write trapped, and its reports.
-fn Debugger.write(edit self, address: u64, bytes: [u8]) -> (Bool, List<Text>) {
-  has_trapped = @machine.write(address, bytes)
-  if not has_trapped and not @watcher.needs_stepping() { return (false, []) }
-  reports = @watcher.after_write(edit @machine, address, bytes.size)
-  (has_trapped, reports.map(report => "{report}"))
-}
-
-fn Debugger.watches(self) -> Text { @machine.simulator.watches.map(watch => "{watch}").join(" ") }
-
-// The ids of the stepped paths.
-fn Debugger.stepped(self) -> List<Int> {
-  ids = List.filled_by(9, id => id).filter(id => @watcher.is_stepped(PathId(id)))
-  expect @watcher.needs_stepping() == not ids.is_empty()
-  ids
-}
 
 // Paths 1 and 2 are plain, and path 3 just fits beside them until the job changes.
 fn crowded(may_step: Bool) -> Debugger {
