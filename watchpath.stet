@@ -49,6 +49,7 @@ pub type PathId = watcher.PathId
 pub type BadPath = path.BadPath
 pub type NoRoom = watcher.NoRoom
 pub type TooLarge = watcher.TooLarge
+pub type TooMany = watcher.TooMany
 pub type UnknownPath = watcher.UnknownPath
 pub type Report = watcher.Report
 pub type Change = watcher.Change

@@ -17,7 +17,8 @@ import ./value { Value }
 // A watcher numbers its paths from 1, and never uses a number again.
 pub type PathId = distinct Int
 
-// Covering a path along with the active ones takes at least `needed` watches.
+// Covering the active paths, along with any that was asked for, takes at least `needed` watches.
+// `slots` doesn't count those that are set aside.
 pub data NoRoom { needed: i128, slots: Size }
 
 NoRoom is Shown {
@@ -33,6 +34,13 @@ TooLarge is Shown {
   fn text(self) -> Text {
     "it has {@size} bytes, and the watcher's max_target_size is {@limit}"
   }
+}
+
+// The debugger asked to set aside more watches than the machine has in all.
+pub data TooMany { count: Size, total: Size }
+
+TooMany is Shown {
+  fn text(self) -> Text { "can't set aside {@count} of the machine's {@total} watches" }
 }
 
 pub data UnknownPath { id: PathId }
@@ -77,11 +85,13 @@ type Entry { id: PathId, text: Text, tracker: Tracker, state: State, may_step: B
 
 fn Entry.is_active_plain(self) -> Bool { @state == :active and not @may_step }
 
-// A watcher belongs to one machine, and takes all of that machine's watches as its own.
+// A watcher belongs to one machine, and takes as its own all the watches that aren't set aside.
 pub type Watcher {
   // In order of their ids.
   entries: List<Entry>,
   last_id: PathId,
+  // All that the machine has, whatever is set aside.
+  machine_limits: Limits,
   // The top of the debugged program's memory.
   last_address: u64,
   max_target_size: Size,
@@ -89,6 +99,9 @@ pub type Watcher {
   needs: List<Span>,
   // What the machine was last told to watch.
   pub readonly watches: List<Watch>,
+  // How many of the machine's watches are set aside.
+  pub readonly aside: Size,
+  // Its limits are those of a machine with just the watches that are left.
   planner: Planner,
   sharing: Sharing,
 }
@@ -117,10 +130,12 @@ pub fn Watcher.new(limits: Limits, max_target_size: Size = 64 << 20) -> Watcher 
   Watcher {
     entries: [],
     last_id: 0,
+    machine_limits: limits,
     last_address: u64.max_value(),
     max_target_size,
     needs: [],
     watches: [],
+    aside: 0,
     planner: Planner(limits),
     sharing: Sharing {},
   }
@@ -267,6 +282,23 @@ pub fn Watcher.resume(
 
   (before, after) = try update.change
   Change { id, path: @entries[at].text, before, after }
+}
+
+// Leaves `count` of the machine's watches to the debugger, in place of any earlier number, and fits
+// the paths into the rest at once. Paths that may step can go on or off the watches, with no
+// notice. A plain path never gives way, so this fails with `NoRoom` if the active ones wouldn't
+// fit. A failure changes nothing.
+pub fn Watcher.set_aside(edit self, edit machine: any Machine, count: Size) fails NoRoom | TooMany {
+  total = @machine_limits.slots
+  if count > total { fail TooMany { count, total } }
+
+  limits = Limits { ..@machine_limits, slots: total - count }
+  needed = fewest_watches(@needs, limits.max_size)
+  if needed > limits.slots { fail NoRoom { needed, slots: limits.slots } }
+
+  @aside = count
+  @planner = Planner(limits)
+  _ = @sharing.update(edit machine, edit @planner, @entries, @needs, edit @watches)
 }
 
 // Whether changes to a path are being reported.
