@@ -4,7 +4,7 @@
 
 import random
 import watchpath { Architecture, Bits, Change, Field, Limits, Missing, NoRoom, Notice, PathId }
-import watchpath { Report, Simulator, Suspension, Symbols, Value, Watcher }
+import watchpath { Report, Simulator, Suspension, Symbols, TooMany, Value, Watcher }
 import ../src/plain_cover { plain_best }
 import ../src/strict_machine { StrictMachine }
 
@@ -133,9 +133,15 @@ type World {
   start: Walk,
   paths: List<Modeled>,
   last_id: PathId,
+  aside: Size = 0,
   machine: StrictMachine,
   symbols: Symbols,
   watcher: Watcher,
+}
+
+fn World.limits_left(self) -> Limits {
+  limits = @machine.simulator.limits
+  Limits { ..limits, slots: limits.slots - @aside }
 }
 
 fn World.evaluate(self, id: PathId, wanted: Wanted, may_step: Bool) -> Modeled {
@@ -158,9 +164,11 @@ fn gives_way_to(path: Modeled, other: Modeled) -> Bool {
 }
 
 fn World.shortage(self, path: Modeled) -> NoRoom? {
-  limits = @machine.simulator.limits
-  taken = @needs(other => gives_way_to(path, other))
-  var blocks = (taken + path.needs).sorted().map(address => address / limits.max_size)
+  shortage_of(@needs(other => gives_way_to(path, other)) + path.needs, @limits_left())
+}
+
+fn shortage_of(needs: [i128], limits: Limits) -> NoRoom? {
+  var blocks = needs.sorted().map(address => address / limits.max_size)
   blocks.dedup()
   if blocks.size > limits.slots {
     NoRoom { needed: blocks.size, slots: limits.slots }
@@ -194,7 +202,7 @@ fn change_between(before: Modeled, after: Modeled) -> Change? {
 }
 
 fn World.watch(edit self, wanted: Wanted, may_step: Bool) {
-  limits = @machine.simulator.limits
+  limits = @limits_left()
   needed = wanted.data_size(@start.architecture).ceil_div(Int(limits.max_size))
   refusal: NoRoom? = if needed > limits.slots {
     NoRoom { needed, slots: limits.slots }
@@ -234,6 +242,25 @@ fn World.resume(edit self, at: Int, may_step: Bool) {
   expect (may_step or @shortage(after) is none) and missed == change_between(before, after)
   @paths[at] = after
   _ = @share_room()
+}
+
+fn World.set_aside(edit self, count: Size) {
+  limits = @machine.simulator.limits
+  plain_needs = @needs(path => not path.may_step)
+  @machine.refuses_loads = true
+  if count > limits.slots {
+    expect @watcher.set_aside(edit @machine, count) fails TooMany(refusal)
+      and refusal == TooMany { count, total: limits.slots }
+  } else if shortage_of(plain_needs, Limits { ..limits, slots: limits.slots - count })
+      is some(reason) {
+    expect @watcher.set_aside(edit @machine, count) fails NoRoom(refusal) and refusal == reason
+  } else {
+    @watcher.set_aside(edit @machine, count)
+    @aside = count
+    _ = @share_room()
+  }
+
+  @machine.refuses_loads = false
 }
 
 // Works out every active path again, and returns what the user should be told.
@@ -345,8 +372,9 @@ fn World.expect_agreement(self) {
   expect @watcher.needs_stepping() == @paths.any(path => path.is_stepped)
 
   watches = @machine.simulator.watches
-  limits = @machine.simulator.limits
+  limits = @limits_left()
   expect @watcher.watches == watches
+  expect @watcher.aside == @aside and watches.size <= limits.slots
   needs = @needs(path => not path.is_stepped)
   sizes = [1, 2, 4, 8, 16, 32].filter(size => limits.min_size <= size <= limits.max_size)
   expect needs.all(address => watches.any(watch => 0 <= address - watch.address < watch.size))
@@ -362,7 +390,14 @@ test "it also agrees when some paths may step" (seed: u64) {
   run_session(seed, allows_stepping: true)
 }
 
-fn run_session(seed: u64, allows_stepping: Bool) {
+test "it also agrees while watches are set aside and given back" (
+  seed: u64,
+  allows_stepping: Bool,
+) {
+  run_session(seed, allows_stepping, sets_aside: true)
+}
+
+fn run_session(seed: u64, allows_stepping: Bool, sets_aside: Bool = false) {
   var rng = random.new(seed)
   architecture = Architecture {
     pointer_size: 2 << rng.below(3),
@@ -388,6 +423,12 @@ fn run_session(seed: u64, allows_stepping: Bool) {
   }
 
   for _ in 0..225 {
+    if sets_aside and rng.below(8) == 0 {
+      // Small numbers come up most, so that paths usually have some room.
+      world.set_aside(rng.below(1 + rng.below(slots + 2)))
+      world.expect_agreement()
+    }
+
     step = rng.below(18)
     may_step = allows_stepping and rng.below(2) == 0
     if world.paths.is_empty() or (step < 2 and world.paths.size < 5) {
