@@ -1,6 +1,6 @@
 // Times what a debugger pays for each kind of write, the simulated machine's own work included.
 
-import watchpath { Field, Limits, Simulator, Symbols, Watcher }
+import watchpath { Field, Limits, NoRoom, Simulator, Symbols, Watcher }
 
 // `jobs` is an array of pointers at `base`. Each job has two copies on the heap, to switch between.
 const base: u64 = 0x1000
@@ -37,6 +37,12 @@ fn Rig.write(edit self, address: u64, bytes: [u8]) -> Int {
   @watcher.after_write(edit @machine, address, bytes.size).size
 }
 
+// Sets one watch aside in an odd round, and gives it back in an even one. There are no reports.
+fn Rig.set_aside(edit self, round: Int) -> Int {
+  @watcher.set_aside(edit @machine, round % 2)
+  0
+}
+
 fn time<E>(name: Str, count: Int, work: fn(Int) -> Int fails E) fails E {
   start = Clock.monotonic()
   var reports = 0
@@ -55,6 +61,9 @@ fn time_writes(limits: Limits, job_count: Size, count: Int, may_step: Bool = fal
   time("the same value", count, _ => rig.write(job_at(0, 0), [0]))
   time("a new value", count, round => rig.write(job_at(0, 0), [u8(round % 2)]))
   time("a redirected pointer", count, round => rig.write(base, job_at(0, round).le_bytes()))
+  time("setting aside", count, round => rig.set_aside(round)) catch NoRoom(reason) {
+    Console.print("  no watch can be set aside: {reason}")
+  }
 }
 
 fn time_large_target(limits: Limits, may_step: Bool = false) {
@@ -70,6 +79,7 @@ fn time_large_target(limits: Limits, may_step: Bool = false) {
   time("the same value", 200_000, round => rig.write(buffer + u64(8 * round), [0]))
   time("a new value", 20, round => rig.write(buffer + u64(8 * round), [1]))
   time("a redirected pointer", 20, round => rig.write(base, job_at(0, round).le_bytes()))
+  time("setting aside", 20, round => rig.set_aside(round))
 }
 
 fn main() {
