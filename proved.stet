@@ -20,7 +20,12 @@ pub fn start(limits: Limits, base: u64, size: Size) -> (Watcher, Simulator) {
 }
 
 // Each Bool says whether the path may step.
-pub type Command = watch(Text, Bool) | unwatch(PathId) | resume(PathId, Bool) | refresh
+pub type Command =
+  | watch(Text, Bool)
+  | unwatch(PathId)
+  | resume(PathId, Bool)
+  | refresh
+  | set_aside(Size)
 
 // No command of the user's puts a watcher out of step, whether or not it's refused.
 pub fn obey(edit watcher: Watcher, edit machine: any Machine, symbols: Symbols, command: Command) {
@@ -34,6 +39,7 @@ pub fn obey(edit watcher: Watcher, edit machine: any Machine, symbols: Symbols, 
     :unwatch(id) => _ = watcher.unwatch(edit machine, id)
     :resume(id, may_step) => _ = watcher.resume(edit machine, id, may_step) catch _ {}
     :refresh => _ = watcher.refresh(edit machine)
+    :set_aside(count) => watcher.set_aside(edit machine, count) catch _ {}
   }
 }
 
@@ -110,7 +116,12 @@ pub fn write(
   []
 }
 
-pub type Call = after_write(u64, Size) | refresh | resume(PathId, Bool) | unwatch(PathId)
+pub type Call =
+  | after_write(u64, Size)
+  | refresh
+  | resume(PathId, Bool)
+  | unwatch(PathId)
+  | set_aside(Size)
 
 // Whatever a machine gives for its memory, with or without a model, none of these panics unless the
 // machine does. That leaves out running out of stack, but the planner's tree has at most 65 levels,
@@ -123,5 +134,6 @@ pub fn survive(edit watcher: Watcher, edit machine: any Machine, call: Call) {
     :refresh => _ = watcher.refresh(edit machine)
     :resume(id, may_step) => _ = watcher.resume(edit machine, id, may_step) catch _ {}
     :unwatch(id) => _ = watcher.unwatch(edit machine, id)
+    :set_aside(count) => watcher.set_aside(edit machine, count) catch _ {}
   }
 }

@@ -105,6 +105,13 @@ pub type Watcher {
   planner: Planner,
   sharing: Sharing,
 }
+  claim @planner.limits.slots + @aside == @machine_limits.slots
+    and @planner.limits.min_size == @machine_limits.min_size
+    and @planner.limits.max_size == @machine_limits.max_size
+  // The debugger always has the watches that it set aside.
+  claim @watches.size + @aside <= @machine_limits.slots
+  claim every pub method { @machine_limits == old @machine_limits }
+  claim every pub method except [set_aside] { @aside == old @aside }
   claim is_merged(@needs) and are_needs_of(@needs, @entries)
   // Each byte that an active plain path depends on is watched, by watches that the machine can
   // take.
@@ -126,6 +133,7 @@ pub type Watcher {
 pub fn Watcher.new(limits: Limits, max_target_size: Size = 64 << 20) -> Watcher {
   claim result.entries.is_empty() and result.watches.is_empty() and result.planner.limits == limits
   claim result.max_target_size == max_target_size
+  claim result.machine_limits == limits and result.aside == 0
 
   Watcher {
     entries: [],
@@ -289,11 +297,38 @@ pub fn Watcher.resume(
 // notice. A plain path never gives way, so this fails with `NoRoom` if the active ones wouldn't
 // fit. A failure changes nothing.
 pub fn Watcher.set_aside(edit self, edit machine: any Machine, count: Size) fails NoRoom | TooMany {
+  claim keeps_machine(old machine, old @watches, machine, @watches)
+  claim if fails {
+    identical(self, old self) and identical(machine, old machine)
+  }
+
+  claim if succeeds {
+    @aside == count and @watches.size + count <= @machine_limits.slots
+  }
+
+  claim @entries == old @entries and @last_id == old @last_id
+
+  // It's refused only if the machine hasn't that many, or the plain paths can't do without them.
+  claim (fails TooMany(_)) == (count > @machine_limits.slots)
+  claim if fails NoRoom(_) {
+    every others: List<Watch> {
+      if is_allowed(others, @machine_limits) and is_cover(others, @needs) {
+        others.size + count > @machine_limits.slots
+      }
+    }
+  }
+
   total = @machine_limits.slots
   if count > total { fail TooMany { count, total } }
 
   limits = Limits { ..@machine_limits, slots: total - count }
   needed = fewest_watches(@needs, limits.max_size)
+  prove every others: List<Watch> {
+    if is_allowed(others, @machine_limits) and is_cover(others, @needs) { needed <= others.size }
+  } by {
+    none_takes_fewer(@needs, @machine_limits, others)
+  }
+
   if needed > limits.slots { fail NoRoom { needed, slots: limits.slots } }
 
   @aside = count
