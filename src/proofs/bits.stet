@@ -20,6 +20,7 @@ proof fn little_field(bits: Bits, word: u64, extra: u64) {
   claim (u64(low) <<% (64 - bits.width)) >> (64 - bits.width)
     == bits_of(Int(word) + (Int(extra) << 64), bits.skip, bits.width)
 
+  // The field lies in the low 64 bits of what's left after the shift.
   keeps_low_bits((Int(word) + (Int(extra) << 64)) >> bits.skip, u64(low), bits.width)
 }
 

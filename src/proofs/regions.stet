@@ -180,6 +180,7 @@ proof fn region_is_watched(spans: [Span], size: WatchSize, watches: [Watch], add
     prove covers(spans, needed)
     if watches.first_where(watch => watch.address <= needed < watch.address + watch.size)
         is some(watch) {
+      // So both addresses are in the watch's own region.
       largest_watch_is_region(watch, needed)
       largest_watch_is_region(watch, address)
     }

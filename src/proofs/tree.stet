@@ -126,6 +126,8 @@ proof fn smallest_block(span: Span, min_size: WatchSize, outer: Span) {
   shares_high_bits(outer, span.first)
   shares_high_bits(outer, span.last)
   fills_no_more((span.first ^ span.last) | least, mask)
+
+  // Both ends of the block have the outer one's high bits, and so lie inside it.
   shares_high_bits(outer, block.first)
   shares_high_bits(outer, block.last)
   low_bits = fill_low_bits((span.first ^ span.last) | least)
