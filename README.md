@@ -50,8 +50,9 @@ demo/main.stet is a longer session, in which watches are merged and run out. Bui
 | `refresh(edit machine)` | The same, for when you don't know what was written, or memory was mapped, unmapped or changed without a trap. |
 | `resume(edit machine, id, may_step: false)` | Watches a suspended path again, and returns any change that it missed. Fails with `NoRoom` or `UnknownPath`. |
 | `unwatch(edit machine, id)` | Forgets a path. |
+| `set_aside(edit machine, count)` | Leaves `count` of the machine's watches to you. Fails with `TooMany` or `NoRoom`. |
 | `needs_stepping()`, `is_stepped(id)` | Say whether any path is stepped, and whether this one is. Any call above can change that. |
-| `value(id)`, `is_active(id)`, `watches` | Say how things stand. |
+| `value(id)`, `is_active(id)`, `watches`, `aside` | Say how things stand. |
 
 A report is `:changed`, with the values before and after, `:suspended`, when a plain path has moved to
 where the watches can't cover it, or a `:notice` about stepping. They come in that order, and each
@@ -64,8 +65,19 @@ is a change. Being redirected to an equal value isn't.
 suspended. One that may step never gets `NoRoom`, and is never suspended. Plain paths get the watches
 first, and the others share what's left, oldest first. One that doesn't fit is *stepped*: it's still
 active, but takes no watch until there's room again. When a write or a refresh takes a path off the
-watches or puts it back, you get a `Notice`, whose `reason` is a `NoRoom` or none. `watch`, `resume`
-and `unwatch` give no notices.
+watches or puts it back, you get a `Notice`, whose `reason` is a `NoRoom` or none. `watch`, `resume`,
+`unwatch` and `set_aside` give no notices.
+
+**Setting watches aside.** If your breakpoints use the same registers, call `set_aside` before you set
+one, and again after you clear one. Each call replaces the number, which starts at 0 and which `aside`
+reads back. The paths are fitted into the watches that are left before it returns, without reading
+memory, so ask `needs_stepping` afterwards. From then on, everything works as on a machine with just
+those watches, and **"the machine has M" in a message gives the number left**, as does a `NoRoom`'s
+`slots`. Giving watches back doesn't resume a suspended path.
+
+The call fails with `TooMany` if the machine doesn't have that many in all, and with `NoRoom` if the
+active plain paths wouldn't fit in what would be left. Then nothing changes, and the register isn't
+yours. To make room, `unwatch` a plain path, and watch it again with `may_step` if you still want it.
 
 **Paths** are written as in C, with `.`, `->`, `*`, parentheses and `[]`. A dot also looks through a
 pointer. An index is a number or another path, as in `jobs[running].owner`, which is then watched too.
@@ -91,6 +103,8 @@ These are from bench/main.stet, on one core, and include the simulated write.
 | a neighbor | 7 ns | 8 ns | 17 ns | 7 ns | 18 ns |
 | a watched field | 50 ns | 90 ns | 4 µs | 50 ns | 4 µs |
 | a pointer along a path | 220 ns | 3 µs | 190 µs | 400 ns | 330 µs |
+
+`set_aside` takes about as long as a write to a pointer along a path, or less.
 
 A path holds twice its target's size in memory, and a report copies both values. Padding adds to that,
 the more so the finer it is and the more watches there are. An 8 MiB array of padded 8-byte records
@@ -119,10 +133,16 @@ Without padding, it adds nothing to another path's move.
   would cover along with the plain and older paths that are on the watches. `needs_stepping` is true
   just when there's such a path. A write or a refresh gives one notice for each path that it takes off
   the watches or puts back, which says which, and gives no others.
+- **The watcher never has more watches set than you've left it,** after any call. Only `set_aside`
+  changes that number, and the rules above are about the watches that are left. `set_aside` keeps
+  every path's id, age and value, and neither suspends nor resumes one. It fails only if the machine
+  hasn't that many watches, or no choice of those left would cover the active plain paths, and then
+  nothing changes.
 - **The watches suit the machine** in number, size and alignment. No load is empty or runs past the
   last address.
 - **Nothing in memory makes it panic.** That covers all of `after_write`, `refresh`, `resume`,
-  `unwatch` and `value`, and the parts of `watch` that follow the path and plan the watches.
+  `unwatch`, `set_aside` and `value`, and the parts of `watch` that follow the path and plan the
+  watches.
 - **Integers, bit fields, floats and pointers are decoded rightly** in both byte orders.
 
 proved.stet puts these together for a session. What a path's value is, and what the user should be
@@ -147,10 +167,11 @@ told, are said plainly in src/trail.stet, src/sight.stet and src/watcher_terms.s
 
 **Only tested:** That the watches take the fewest bytes and none for a stepped path, that the older of
 two moved plain paths gets room first, the numbers in a `NoRoom` or a notice, that a write to nothing
-that a path depends on reads no memory, and how reports print. tests/model.tests runs random writes,
-mappings and refreshes beside a plain model that works out every path after every step and tries every
-cover, with and without stepping, and with 16-, 32- and 64-bit pointers in both byte orders. Its
-machine fails the test if it's asked for anything that `Machine` rules out.
+that a path depends on reads no memory, that `set_aside` reads none, and how reports print.
+tests/model.tests runs random writes, mappings and refreshes beside a plain model that works out every
+path after every step and tries every cover, with and without stepping and watches set aside, and with
+16-, 32- and 64-bit pointers in both byte orders. Its machine fails the test if it's asked for anything
+that `Machine` rules out.
 
 A program that imports this package proves some of the claims again for its own machine, which takes
 about half a minute the first time.
