@@ -123,21 +123,23 @@ Without padding, it adds nothing to another path's move.
   change at all, and `resume` returns the change that a path missed.
 - **Nothing else is reported as a change.** A write to a neighbor or to padding, or one that leaves a
   value as it was, gives none.
-- **An active path is always covered or stepped.** One that stops being active is reported in that
-  same call. Only a plain path that has moved is suspended, and only if no choice of watches would
-  cover it along with the active plain ones. `watch` and `resume` fail with `NoRoom` only for a plain
-  path, and for that reason or because the target has more data than all the watches could cover. So
-  a path that may step never costs a plain one its watches. `watch` fails with `TooLarge` only for a
-  target that's over the limit, and never accepts one. If they fail, nothing changes.
-- **No path is stepped needlessly.** A stepped path is one that may step, and that no choice of watches
-  would cover along with the plain and older paths that are on the watches. `needs_stepping` is true
-  just when there's such a path. A write or a refresh gives one notice for each path that it takes off
-  the watches or puts back, which says which, and gives no others.
-- **The watcher never has more watches set than you've left it,** after any call. Only `set_aside`
-  changes that number, and the rules above are about the watches that are left. `set_aside` keeps
-  every path's id, age and value, and neither suspends nor resumes one. It fails only if the machine
-  hasn't that many watches, or no choice of those left would cover the active plain paths, and then
-  nothing changes.
+- **An active path is always covered or stepped.** If one is suspended, you're told in that same call.
+- **A path is only turned away when it has to be.** A plain path is refused or suspended for lack of
+  room only if no choice of watches would cover it along with the active plain paths. The exception is
+  that `watch` also refuses one whose target has more data than all the watches could cover, even
+  behind a null pointer. Only a plain path that has moved is suspended. A path that may step is never
+  turned away for lack of room, and never costs a plain one its watches. `watch` refuses any target
+  that's over the size limit, and gives `TooLarge` for no other.
+- **No path is stepped needlessly.** A path is stepped only if it may step, and no choice of watches
+  would cover it along with the plain and older paths that are on the watches. `needs_stepping` is true
+  just when some path is stepped. A write or a refresh gives one notice for each path that it takes off
+  the watches or puts back. The notice says which happened, and there are no others.
+- **The watcher never sets more watches than you've left it,** and gives up any extra ones of its own
+  before `set_aside` returns. Only that call changes the number, and the rules above are about the
+  watches that are left. It keeps every path's id, age and value, and neither suspends nor resumes one.
+  It fails only if the machine hasn't that many watches, or no choice of those left would cover the
+  active plain paths.
+- **A `watch`, `resume` or `set_aside` that fails changes nothing.**
 - **The watches suit the machine** in number, size and alignment. No load is empty or runs past the
   last address.
 - **Nothing in memory makes it panic.** That covers all of `after_write`, `refresh`, `resume`,
@@ -155,12 +157,15 @@ told, are said plainly in src/trail.stet, src/sight.stet and src/watcher_terms.s
 - They take it that the machine loads what's in memory, keeps the watches that it's given, and traps
   on a write that overlaps one. That's proved of `Simulator`, and nothing checks it of yours. The
   machine also has to have the `Limits` that the watcher was given, or `Simulator` panics.
-- They take it that you call `after_write` after each trap and after every write while a path is
-  stepped, and `refresh` after memory is mapped, unmapped or changed in any other way. `after_write`
-  is also proved for a write that maps in just the bytes that it stores, unless some are a target's
-  padding.
-- What the machine is asked is proved where it's called, in `load_within` and `place_watches`. Only
-  the tests would catch a bad call that was added elsewhere.
+- They take it that the machine starts with no watches, and that only this watcher sets them. A new
+  watcher doesn't clear those that an earlier one left, even in `set_aside`, until it has a watch of its
+  own to set. So clear them yourself first (REVIEWS.md).
+- They take it that you call `after_write` after each trap, and after every write while a path is
+  stepped, before the next write is made. After memory is mapped, unmapped or changed in any other way,
+  they take it that you call `refresh`. If a write maps in just the bytes that it stores, and none of
+  them is a target's padding, `after_write` is enough.
+- The rules on what the machine is asked are proved of the two functions that call it, `load_within`
+  and `place_watches`. Only the tests would catch a bad call that was added elsewhere.
 - Running out of memory or stack isn't covered.
 
 **Checked on every call** of `watch`: that the target has some data, and a size that suits its type.
