@@ -42,6 +42,21 @@ pub fn Debugger.new(slots: Size = 4, text_size: Size = 64) -> Debugger {
   Debugger { machine, symbols, watcher: Watcher(limits) }
 }
 
+pub const large_buffer: u64 = 0x80_0000
+
+// Another program, in 16 MiB of zeros. Its `buffer` is an 8 MiB array of padded records.
+pub fn Debugger.large(limits: Limits = Limits { slots: 4, max_size: 8 }) -> Debugger {
+  var symbols = Symbols()
+  symbols.add_record("Job", 8, [
+    Field { name: "status", offset: 0, type: :unsigned(1) },
+    Field { name: "ticks", offset: 4, type: :unsigned(4) },
+  ])
+
+  symbols.add_variable("buffer", large_buffer, :array(:record("Job"), 1 << 20))
+  machine = StrictMachine { simulator: Simulator(limits, 0, 16 << 20) }
+  Debugger { machine, symbols, watcher: Watcher(limits) }
+}
+
 pub fn Debugger.watch(edit self, path: Str, may_step: Bool = false) -> PathId {
   @watcher.watch(edit @machine, @symbols, path, may_step)
 }
