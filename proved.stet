@@ -43,6 +43,42 @@ pub fn obey(edit watcher: Watcher, edit machine: any Machine, symbols: Symbols, 
   }
 }
 
+// Whatever watches a machine has, a new watcher is in step with it from its first success in
+// watching a path or setting watches aside. Until then, it leaves those watches alone.
+pub fn take_over(
+  edit machine: any Machine,
+  limits: Limits,
+  symbols: Symbols,
+  commands: [Command],
+) -> Watcher? {
+  claim if is_modeled(old machine) {
+    match result {
+      some(watcher) => is_in_step(watcher, machine, memory_of(old machine))
+        and watches_of(machine).size + watcher.aside <= limits.slots
+      none => identical(machine, old machine)
+    }
+  }
+
+  var watcher = Watcher(limits)
+  for command in commands {
+    match command {
+      :watch(text, may_step) => {
+        _ = watcher.watch(edit machine, symbols, text, may_step) catch _ { continue }
+        return watcher
+      }
+      :set_aside(count) => {
+        watcher.set_aside(edit machine, count) catch _ { continue }
+        return watcher
+      }
+      :unwatch(id) => _ = watcher.unwatch(edit machine, id)
+      :resume(id, may_step) => _ = watcher.resume(edit machine, id, may_step) catch _ {}
+      :refresh => _ = watcher.refresh(edit machine)
+    }
+  }
+
+  none
+}
+
 // A watcher that only hears of the writes that trap, unless it needs stepping, still reports every
 // change, and nothing else.
 pub fn hear_of_write(

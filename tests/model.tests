@@ -4,9 +4,10 @@
 
 import random
 import watchpath { Architecture, Bits, Change, Field, Limits, Missing, NoRoom, Notice, PathId }
-import watchpath { Report, Simulator, Suspension, Symbols, TooMany, Value, Watcher }
+import watchpath { Report, Simulator, Suspension, Symbols, TooMany, Value, Watch, Watcher }
 import ../src/plain_cover { plain_best }
 import ../src/strict_machine { StrictMachine }
+import ../src/machine { Machine }
 
 const memory_size = 128
 const node_size = 14
@@ -134,6 +135,10 @@ type World {
   paths: List<Modeled>,
   last_id: PathId,
   aside: Size = 0,
+  // Whether a `watch` or a `set_aside` has succeeded yet.
+  has_taken_over: Bool = false,
+  // The watches that the machine had when they were last compared, if the watcher had set them.
+  last_watches: List<Watch>? = none,
   machine: StrictMachine,
   symbols: Symbols,
   watcher: Watcher,
@@ -216,6 +221,7 @@ fn World.watch(edit self, wanted: Wanted, may_step: Bool) {
   }
 
   @last_id += 1
+  @has_taken_over = true
   expect (may_step or refusal is none) and id == @last_id
   @paths.push(@evaluate(id, wanted, may_step))
   _ = @share_room()
@@ -257,6 +263,7 @@ fn World.set_aside(edit self, count: Size) {
   } else {
     @watcher.set_aside(edit @machine, count)
     @aside = count
+    @has_taken_over = true
     _ = @share_room()
   }
 
@@ -362,7 +369,7 @@ fn World.remap_something(edit self, edit rng: random.Rng) {
   }
 }
 
-fn World.expect_agreement(self) {
+fn World.expect_agreement(edit self) {
   for path in @paths {
     expect @watcher.is_active(path.id) == path.is_active
     expect @watcher.value(path.id) == if path.is_active { some(path.value) } else { none }
@@ -371,7 +378,16 @@ fn World.expect_agreement(self) {
 
   expect @watcher.needs_stepping() == @paths.any(path => path.is_stepped)
 
+  times_set = replace(edit @machine.times_set, 0)
+  if not @has_taken_over {
+    expect times_set == 0
+    return
+  }
+
   watches = @machine.simulator.watches
+  expect times_set == Int(@last_watches != watches)
+  @last_watches = watches
+
   limits = @limits_left()
   expect @watcher.watches == watches
   expect @watcher.aside == @aside and watches.size <= limits.slots
@@ -421,6 +437,11 @@ fn run_session(seed: u64, allows_stepping: Bool, sets_aside: Bool = false) {
     symbols: symbols_for(architecture, base),
     watcher: Watcher(limits),
   }
+
+  // An earlier watcher may have left some watches set.
+  world.machine.simulator.set_watches(List.filled_by(rng.below(slots + 1), at => {
+    Watch { address: base + u64(at) * min_size, size: min_size }
+  }))
 
   for _ in 0..225 {
     if sets_aside and rng.below(8) == 0 {
