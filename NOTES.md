@@ -29,7 +29,8 @@ machine's watches, "the watches" are those that are left.
    along with the plain and older paths that are on the watches.
 8. A path that may step never costs a plain path its watches. Plain paths are accepted, refused,
    suspended and resumed just as if it weren't there, with the same numbers in their messages.
-9. The watcher never sets more watches than I've left it, from the moment that the call returns.
+9. The watcher never sets more watches than I've left it. When setting watches aside succeeds, the
+   machine has no more set than are left, whatever it had before this watcher.
 10. If I set none aside, I get the same answers as if that weren't possible, as fast, and need no code
     for it.
 
@@ -53,7 +54,8 @@ machine's watches, "the watches" are those that are left.
 - A write that touches nothing that any path depends on reads no memory, and is as quick while a path
   is stepped. One that runs past the last address may have wrapped around, so it counts as touching
   everything.
-- The machine's watches are set only when they differ from the ones that it has.
+- The first `watch` or `set_aside` that succeeds replaces whatever watches the machine has, even with
+  none. After that, they're set only when they differ from the ones that this watcher last set.
 
 ### Setting watches aside
 - When it's refused because the plain paths wouldn't fit, the `NoRoom` gives the fewest watches that

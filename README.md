@@ -79,6 +79,9 @@ The call fails with `TooMany` if the machine doesn't have that many in all, and 
 active plain paths wouldn't fit in what would be left. Then nothing changes, and the register isn't
 yours. To make room, `unwatch` a plain path, and watch it again with `may_step` if you still want it.
 
+**A new watcher** can take over a machine that an earlier one used. Its first `watch` or `set_aside`
+that succeeds replaces the machine's watches, even with none. Don't use the earlier one after that.
+
 **Paths** are written as in C, with `.`, `->`, `*`, parentheses and `[]`. A dot also looks through a
 pointer. An index is a number or another path, as in `jobs[running].owner`, which is then watched too.
 Unlike in C, an array doesn't stand for a pointer, so write `jobs[0]` and not `*jobs`.
@@ -139,6 +142,8 @@ Without padding, it adds nothing to another path's move.
   watches that are left. It keeps every path's id, age and value, and neither suspends nor resumes one.
   It fails only if the machine hasn't that many watches, or no choice of those left would cover the
   active plain paths.
+- **A new watcher replaces whatever watches the machine has,** the first time that `watch` or
+  `set_aside` succeeds.
 - **A `watch`, `resume` or `set_aside` that fails changes nothing.**
 - **The watches suit the machine** in number, size and alignment. No load is empty or runs past the
   last address.
@@ -157,9 +162,7 @@ told, are said plainly in src/trail.stet, src/sight.stet and src/watcher_terms.s
 - They take it that the machine loads what's in memory, keeps the watches that it's given, and traps
   on a write that overlaps one. That's proved of `Simulator`, and nothing checks it of yours. The
   machine also has to have the `Limits` that the watcher was given, or `Simulator` panics.
-- They take it that the machine starts with no watches, and that only this watcher sets them. A new
-  watcher doesn't clear those that an earlier one left, even in `set_aside`, until it has a watch of its
-  own to set. So clear them yourself first (REVIEWS.md).
+- They take it that once a watcher has set the machine's watches, nothing else does while it's in use.
 - They take it that you call `after_write` after each trap, and after every write while a path is
   stepped, before the next write is made. After memory is mapped, unmapped or changed in any other way,
   they take it that you call `refresh`. If a write maps in just the bytes that it stores, and none of

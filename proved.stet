@@ -60,7 +60,10 @@ pub fn take_over(
   }
 
   var watcher = Watcher(limits)
+  spec fresh = watcher
   for command in commands {
+    invariant identical(watcher, fresh) and identical(machine, old machine)
+
     match command {
       :watch(text, may_step) => {
         _ = watcher.watch(edit machine, symbols, text, may_step) catch _ { continue }

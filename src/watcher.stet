@@ -85,7 +85,8 @@ type Entry { id: PathId, text: Text, tracker: Tracker, state: State, may_step: B
 
 fn Entry.is_active_plain(self) -> Bool { @state == :active and not @may_step }
 
-// A watcher belongs to one machine, and takes as its own all the watches that aren't set aside.
+// A watcher belongs to one machine, and takes as its own all the watches that aren't set aside. It
+// replaces any that the machine has when `watch` or `set_aside` first succeeds.
 pub type Watcher {
   // In order of their ids.
   entries: List<Entry>,
@@ -133,7 +134,7 @@ pub type Watcher {
 pub fn Watcher.new(limits: Limits, max_target_size: Size = 64 << 20) -> Watcher {
   claim result.entries.is_empty() and result.watches.is_empty() and result.planner.limits == limits
   claim result.max_target_size == max_target_size
-  claim result.machine_limits == limits and result.aside == 0
+  claim result.machine_limits == limits and result.aside == 0 and not result.sharing.has_set_watches
 
   Watcher {
     entries: [],
@@ -171,6 +172,7 @@ pub fn Watcher.watch(
   claim if may_step { never fails NoRoom(_) }
   claim (fails BadPath(_)) == (parse(symbols, text) fails _)
   claim if succeeds { @adds_path(old self, result, text, may_step) }
+  claim if succeeds { @sharing.takes_over(old @sharing, machine, @watches) }
 
   // The new path is the one that was asked for, and it's refused only if it's too large, or is
   // plain and can't be covered along with the other plain ones.
@@ -231,6 +233,7 @@ fn refuse_excess(data_size: Size, limits: Limits) fails NoRoom {
 pub fn Watcher.unwatch(edit self, edit machine: any Machine, id: PathId) -> Bool {
   claim keeps_machine(old machine, old @watches, machine, @watches)
   claim result == (old @entries).any(entry => entry.id == id)
+  claim result or (identical(self, old self) and identical(machine, old machine))
   claim @entries == (old @entries).filter(entry => entry.id != id)
   claim @last_id == old @last_id and @planner.limits == old @planner.limits
 
@@ -303,7 +306,9 @@ pub fn Watcher.set_aside(edit self, edit machine: any Machine, count: Size) fail
   }
 
   claim if succeeds {
-    @aside == count and @watches.size + count <= @machine_limits.slots
+    @aside == count
+      and @watches.size + count <= @machine_limits.slots
+      and @sharing.takes_over(old @sharing, machine, @watches)
   }
 
   claim @entries == old @entries and @last_id == old @last_id
@@ -460,6 +465,10 @@ pub fn Watcher.refresh(edit self, edit machine: any Machine) -> List<Report> {
     }
   }
 
+  claim if (old @entries).is_empty() {
+    identical(self, old self) and identical(machine, old machine)
+  }
+
   @catch_up(edit machine, Span { first: 0, last: u64.max_value() })
 }
 
@@ -473,6 +482,10 @@ fn Watcher.catch_up(edit self, edit machine: any Machine, written: Span) -> List
     } {
       @has_caught_up(old self, before, after, result)
     }
+  }
+
+  claim if (old @entries).is_empty() {
+    identical(self, old self) and identical(machine, old machine)
   }
 
   spec earlier = @entries
@@ -499,7 +512,7 @@ fn update_entries(
   proved require reports.is_empty() and is_in_order(entries)
   claim are_updated(entries, old entries, entries.size, written, machine)
   claim are_changes(reports, entries, old entries, entries.size)
-  claim result or every at, entry in entries { not entry.has_moved_since((old entries)[at]) }
+  claim result == any at, entry in entries { entry.has_moved_since((old entries)[at]) }
 
   var has_any_moved = false
   for at, edit entry in entries {
@@ -608,24 +621,4 @@ fn needs_with(needs: [Span], tracker: Tracker, limits: Limits) -> List<Span> fai
 
   if needed > limits.slots { fail NoRoom { needed, slots: limits.slots } }
   all
-}
-
-// Setting a machine's watches may be slow, so that's only done when they differ.
-fn place_watches(
-  edit machine: any Machine,
-  edit planner: Planner,
-  needs: [Span],
-  edit watches: List<Watch>,
-  edit new_watches: List<Watch>,
-) {
-  proved require is_merged(needs)
-  proved require fewest_watches(needs, planner.limits.max_size) <= planner.limits.slots
-  claim planner.limits == old planner.limits
-  claim is_cover(watches, needs) and is_allowed(watches, planner.limits)
-  claim keeps_machine(old machine, old watches, machine, watches)
-
-  planner.plan(needs, edit new_watches)
-  if new_watches == watches { return }
-  swap(edit watches, edit new_watches)
-  machine.set_watches(watches)
 }

@@ -6,6 +6,8 @@ type Sharing {
   // The bytes that the paths which may step depend on, whether or not they're stepped.
   may_step_needs: List<Span> = [],
   stepped: Set<PathId> = Set(),
+  // Until this is true, the machine may have any watches, such as those of an earlier watcher.
+  has_set_watches: Bool = false,
   // This is scratch space, so that moving the watches doesn't allocate.
   new_watches: List<Watch> = [],
 }
@@ -28,13 +30,14 @@ fn Sharing.update(
   claim is_cover(watches, plain_needs) and is_allowed(watches, planner.limits)
   claim @is_right_for(entries, plain_needs, watches, planner.limits)
   claim keeps_machine(old machine, old watches, machine, watches)
+  claim @takes_over(old self, machine, watches)
   claim are_notices(result) and gives_notices(result, entries, old @stepped, @stepped)
 
   // A debugger that never allows stepping doesn't pay for gathering its needs again.
   if not entries.any(entry => entry.may_step) {
     @may_step_needs.clear()
     @stepped.clear()
-    place_watches(edit machine, edit planner, plain_needs, edit watches, edit @new_watches)
+    @place_watches(edit machine, edit planner, plain_needs, edit watches)
     return []
   }
 
@@ -44,8 +47,31 @@ fn Sharing.update(
 
   var needs = List<Span>()
   gather(entries, edit needs, entry => entry.state == :active and not @stepped.has(entry.id))
-  place_watches(edit machine, edit planner, needs, edit watches, edit @new_watches)
+  @place_watches(edit machine, edit planner, needs, edit watches)
   notices
+}
+
+// Setting a machine's watches may be slow, so after the first time that's only done when they
+// differ.
+fn Sharing.place_watches(
+  edit self,
+  edit machine: any Machine,
+  edit planner: Planner,
+  needs: [Span],
+  edit watches: List<Watch>,
+) {
+  proved require is_merged(needs)
+  proved require fewest_watches(needs, planner.limits.max_size) <= planner.limits.slots
+  claim planner.limits == old planner.limits
+  claim is_cover(watches, needs) and is_allowed(watches, planner.limits)
+  claim keeps_machine(old machine, old watches, machine, watches)
+  claim @takes_over(old self, machine, watches)
+
+  planner.plan(needs, edit @new_watches)
+  if @has_set_watches and @new_watches == watches { return }
+  swap(edit watches, edit @new_watches)
+  machine.set_watches(watches)
+  @has_set_watches = true
 }
 
 // Offers room to each path that may step, from the oldest on, and returns those that didn't fit.

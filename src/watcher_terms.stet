@@ -292,6 +292,12 @@ spec fn keeps_machine<M: Machine>(before: M, watched: [Watch], after: M, watches
     and (not is_modeled(before) or watches_of(before) != watched or watches_of(after) == watches)
 }
 
+// Whether the watches have been set, and if this was the first time, the machine has just those.
+spec fn Sharing.takes_over(self, earlier: Sharing, machine: any Machine, watches: [Watch]) -> Bool {
+  @has_set_watches
+    and (earlier.has_set_watches or not is_modeled(machine) or watches_of(machine) == watches)
+}
+
 // Whether no watches that the machine can take would cover a path along with `needs`.
 spec fn has_no_room(needs: [Span], subject: Subject, sight: Sight, limits: Limits) -> Bool {
   every watches: List<Watch> {

@@ -82,7 +82,7 @@ test "a target with more data than the watches could cover is stepped" {
   var debugger = Debugger()
   expect debugger.watch("buffer") fails NoRoom { needed: 8, slots: 4 }
   expect debugger.watch("buffer", may_step: true) == 1
-  expect debugger.stepped() == [1] and debugger.machine.times_set == 0
+  expect debugger.stepped() == [1] and debugger.watches() == "" and debugger.machine.times_set == 1
 
   expect debugger.write(buffer + 63, [7])
     == (false, ["buffer changed from {zeros} to bytes {"00".repeat(63)}07"])
