@@ -1,9 +1,10 @@
 // What's large mustn't slow down the calls that have nothing to do with it.
 
-import watchpath { Limits }
+import watchpath { Field, Limits, Simulator, Symbols, Type, Watcher }
 import ../src/sample { pointer }
+import ../src/strict_machine { StrictMachine }
 import ./debugger { Debugger, large_buffer }
-import ./work { after }
+import ./work { after, time_for }
 
 // Points `p` at 0x200 and 0x240 in turn, and returns the reports.
 fn Debugger.move_p(edit self, times: Int) -> List<Text> {
@@ -45,4 +46,63 @@ test "nor does one that's only crowded out" {
 
   _ = debugger.watcher.unwatch(edit debugger.machine, 1)
   expect debugger.stepped() == [] and debugger.watches() == "0x800000+{8 << 20}"
+}
+
+const array_at: u64 = 0x1_0000
+const item_count = 2048
+
+// An array of records with one byte of data each, and the largest watch. If that's smaller than a
+// record, the array's watches aren't next to each other.
+data Shape { record_shift: RecordShift, watch_shift: WatchShift }
+type RecordShift = Int where 1 <= it <= 5
+type WatchShift = Int where 0 <= it <= 11
+
+fn Shape.size(self) -> Size { item_count << @record_shift }
+
+fn Shape.watches_needed(self) -> Size { @size() >> max(@record_shift, @watch_shift) }
+
+// `padded` and `solid` are the same bytes, with and without padding.
+fn Shape.debugger(self, slots: Size) -> Debugger {
+  var symbols = Symbols()
+  symbols.add_record("Item", 1 << @record_shift, [
+    Field { name: "status", offset: 0, type: :unsigned(1) },
+  ])
+
+  symbols.add_variable("padded", array_at, :array(:record("Item"), item_count))
+  symbols.add_variable("solid", array_at, :array(:unsigned(1), @size()))
+  limits = Limits { slots, max_size: u64(1) << @watch_shift }
+  machine = StrictMachine { simulator: Simulator(limits, 0, Size(array_at) + @size()) }
+  Debugger { machine, symbols, watcher: Watcher(limits) }
+}
+
+// How many watches the machine has, beside the number that the array takes.
+type Room = nothing | too_few | just_enough
+
+test "whatever is stepped and whatever moves, padding costs the moves nothing" (
+  shape: Shape,
+  room: Room,
+  may_step: Bool,
+  moves_padded_record: Bool,
+) {
+  var debugger = shape.debugger(match room {
+    :nothing => 0
+    :too_few => shape.watches_needed() / 2
+    :just_enough => shape.watches_needed()
+  })
+
+  debugger.symbols.add_record("Pair", 4, [
+    Field { name: "left", offset: 0, type: :unsigned(1) },
+    Field { name: "right", offset: 2, type: :unsigned(1) },
+  ])
+
+  target: Type = if moves_padded_record { :record("Pair") } else { :unsigned(1) }
+  debugger.symbols.add_variable("p", 0x100, :pointer(target))
+  _ = debugger.watch("*p", may_step: may_step or room == :nothing)
+
+  var without_padding = copy debugger
+  _ = without_padding.watch("solid", may_step: true)
+  limit = time_for(without_padding, (edit own) => { _ = own.move_p(200) }) * 2
+
+  id = debugger.watch("padded", may_step: true)
+  expect after(debugger, limit, (edit own) => { _ = own.move_p(200) }).watcher.is_stepped(id)
 }

@@ -1,6 +1,7 @@
 // Limits on how much work some calls may do. A test counts CPU time in calls and passes of a loop,
 // so it's the same on every machine.
 
+import sim
 import tasks
 import ./debugger { Debugger }
 
@@ -15,4 +16,22 @@ pub fn after<E: Copy>(
     work(edit own)
     own
   })
+}
+
+// How long `work` takes, rounded up by at most a half.
+pub fn time_for<E: Copy>(
+  debugger: Debugger,
+  work: concurrent fn(edit Debugger) fails E,
+) -> Duration fails E {
+  sim.allow_panics(1000)
+  var limit = 100us
+  loop {
+    _ = after(debugger, limit, work) catch tasks.StopReport(report) {
+      expect report.reason == :cpu
+      limit = limit * 3 / 2
+      continue
+    }
+
+    return limit
+  }
 }
