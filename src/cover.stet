@@ -6,9 +6,9 @@
 // nothing can open the way to others that save a lot. So each block gets a table of its least cost
 // for each number of splits, which is worked out from the tables of its halves.
 
-part proofs/regions, proofs/tree
+part cover_regions, proofs/regions, proofs/tree
 
-import ./spans { Span, covers, is_merged, merge }
+import ./spans { Span, any_overlaps, covers, is_merged, merge }
 
 pub type WatchSize = u64 where it.is_power_of_two()
 
@@ -39,10 +39,6 @@ pub spec fn is_allowed(watches: [Watch], limits: Limits) -> Bool {
     and every watch in watches { limits.min_size <= watch.size <= limits.max_size }
 }
 
-pub spec fn all_have_size(watches: [Watch], size: WatchSize) -> Bool {
-  every watch in watches { watch.size == size }
-}
-
 pub spec fn is_cover(watches: [Watch], spans: [Span]) -> Bool {
   every address: u64 {
     if covers(spans, address) { is_watched(watches, address) }
@@ -70,48 +66,6 @@ pub fn fewest_watches(spans: [Span], max_size: WatchSize) -> i128 {
   count
 }
 
-// Rounds some spans out to the largest blocks that they touch. Those take just as many watches, and
-// there are no more of them than that.
-pub fn widened(spans: [Span], max_size: WatchSize) -> List<Span> {
-  proved require is_merged(spans)
-  claim never panics
-  claim is_merged(result) and fewest_watches(result, max_size) <= fewest_watches(spans, max_size)
-  claim every address: u64 {
-    if covers(spans, address) { covers(result, address) }
-  }
-
-  claim every watches: List<Watch> {
-    if all_have_size(watches, max_size) and is_cover(watches, spans) { is_cover(watches, result) }
-  }
-
-  low_bits = max_size - 1
-  var blocks = spans.map(span => Span { first: span.first & ~low_bits, last: span.last | low_bits })
-  spec rounded = blocks
-  prove every at, span in spans {
-    rounded[at].holds(span)
-      and region(rounded[at].first, max_size) == region(span.first, max_size)
-      and region(rounded[at].last, max_size) == region(span.last, max_size)
-  } by {
-    rounds_to_regions(span.first, max_size)
-    rounds_to_regions(span.last, max_size)
-  }
-
-  merge(edit blocks)
-  prove every at: u64 {
-    if is_touched(blocks, max_size, at) { is_touched(spans, max_size, at) }
-  } by {
-    part_touches_no_more(blocks, rounded, max_size, at)
-  }
-
-  prove every watches: List<Watch> {
-    if all_have_size(watches, max_size) and is_cover(watches, spans) { is_cover(watches, blocks) }
-  } by {
-    regions_are_watched(spans, blocks, max_size, watches)
-  }
-
-  blocks
-}
-
 // No choice of watches covers some spans with fewer than `fewest_watches` says.
 pub proof fn none_takes_fewer(spans: [Span], limits: Limits, watches: [Watch]) {
   require is_merged(spans), is_allowed(watches, limits), is_cover(watches, spans)
@@ -121,9 +75,7 @@ pub proof fn none_takes_fewer(spans: [Span], limits: Limits, watches: [Watch]) {
   touched =
     range_list(0, region(u64.max_value(), size) + 1).filter(at => is_touched(spans, size, at))
   watched = watches.map(watch => region(watch.address, size))
-  prove every at in touched { watched.has(at) } by {
-    touched_is_watched(spans, limits, watches, at)
-  }
+  prove every at in touched { watched.has(at) } by { touched_is_watched(spans, size, watches, at) }
 
   pigeonhole(touched, at => at, watched)
 }

@@ -30,10 +30,15 @@ test "all of memory can be covered" {
   expect fewest_watches([Span { first: 0, last: top }], 1) == i128(top) + 1
 }
 
-test "spans are widened to whole blocks, up to the top of memory" {
-  parts: List<(u64, u64)> = [(1, 2), (5, 5), (15, 16), (top, top)]
-  expect widened(parts.map(((first, last)) => Span { first, last }), 8)
-    == [Span { first: 0, last: 23 }, Span { first: top - 7, last: top }]
+test "regions are counted once each, up to the top of memory" {
+  parts: List<(u64, u64)> = [(top, top), (1, 2), (5, 5), (15, 16), (0, 0)]
+  regions = Regions.of(parts.map(((first, last)) => Span { first, last }), 8)
+  expect regions.runs == [Span { first: 0, last: 2 }, Span { first: top >> 3, last: top >> 3 }]
+  expect regions.count == 4
+
+  var last = Regions.of([Span { first: top - 1, last: top }], 1)
+  expect last.add_within(Regions.of([Span { first: 0, last: top }], 1), 9) == i128(top) + 1
+  expect last.count == 2
 }
 
 // Plans for the bytes at `base + needed[i]`, and compares that with the plain version.

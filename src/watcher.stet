@@ -3,8 +3,8 @@
 part watcher_sharing, watcher_terms, proofs/reports, proofs/sharing
 
 import ./cover { Limits, Planner, Watch, fewest_watches, is_allowed, is_cover, is_watched }
-import ./cover { WatchSize, all_have_size, enlarging_loses_nothing, none_takes_fewer }
-import ./cover { part_takes_no_more, widened }
+import ./cover { Regions, WatchSize, are_no_larger, none_takes_fewer, regions_are_enough }
+import ./cover { regions_take_watches }
 import ./machine { Machine, is_modeled, memory_of, watches_of }
 import ./memory { Memory }
 import ./path { BadPath, parse }
@@ -81,7 +81,16 @@ Report is Shown {
 // suspended.
 type State = active | moved | suspended
 
-type Entry { id: PathId, text: Text, tracker: Tracker, state: State, may_step: Bool }
+type Entry {
+  id: PathId,
+  text: Text,
+  tracker: Tracker,
+  state: State,
+  may_step: Bool,
+  // Where the path's bytes lie, if it may step. It's offered room whenever any path moves, so these
+  // are kept until it moves itself.
+  regions: Regions,
+}
 
 fn Entry.is_active_plain(self) -> Bool { @state == :active and not @may_step }
 
@@ -122,6 +131,7 @@ pub type Watcher {
   claim every entry in @entries { entry.state != :moved }
   // A path that may step is never suspended.
   claim are_active_if_may_step(@entries)
+  claim have_regions(@entries, @planner.limits.max_size)
   claim every entry in @entries {
     @last_address <= entry.tracker.subject.architecture.last_address()
   }
@@ -216,7 +226,8 @@ pub fn Watcher.watch(
   if not may_step { @needs = needs_with(@needs, tracker, limits) }
   @last_address = min(@last_address, symbols.architecture.last_address())
   @last_id += 1
-  @entries.push(Entry { id: @last_id, text, tracker, state: :active, may_step })
+  regions = if may_step { regions_of(tracker, limits.max_size) } else { Regions() }
+  @entries.push(Entry { id: @last_id, text, tracker, state: :active, may_step, regions })
   _ = @sharing.update(edit machine, edit @planner, @entries, @needs, edit @watches)
   @last_id
 }
@@ -285,7 +296,12 @@ pub fn Watcher.resume(
   var tracker = copy @entries[at].tracker
   update = tracker.reload(machine)
   proof none_takes_fewer(@needs, @planner.limits, @watches)
-  if not may_step { @needs = needs_with(@needs, tracker, @planner.limits) }
+  if may_step {
+    @entries[at].regions = regions_of(tracker, @planner.limits.max_size)
+  } else {
+    @needs = needs_with(@needs, tracker, @planner.limits)
+  }
+
   @entries[at].tracker = tracker
   @entries[at].state = :active
   @entries[at].may_step = may_step
@@ -490,7 +506,7 @@ fn Watcher.catch_up(edit self, edit machine: any Machine, written: Span) -> List
 
   spec earlier = @entries
   var reports = List<Report>()
-  if not update_entries(edit @entries, machine, written, edit reports) {
+  if not update_entries(edit @entries, machine, written, @planner.limits.max_size, edit reports) {
     proof stays_right(@sharing, @entries, earlier, @needs, @watches, @planner.limits)
     return reports
   }
@@ -507,9 +523,11 @@ fn update_entries(
   edit entries: List<Entry>,
   machine: any Machine,
   written: Span,
+  max_size: WatchSize,
   edit reports: List<Report>,
 ) -> Bool {
-  proved require reports.is_empty() and is_in_order(entries)
+  proved require reports.is_empty() and is_in_order(entries) and have_regions(entries, max_size)
+  claim have_regions(entries, max_size)
   claim are_updated(entries, old entries, entries.size, written, machine)
   claim are_changes(reports, entries, old entries, entries.size)
   claim result == any at, entry in entries { entry.has_moved_since((old entries)[at]) }
@@ -517,13 +535,18 @@ fn update_entries(
   var has_any_moved = false
   for at, edit entry in entries {
     invariant are_updated(entries, old entries, at, written, machine)
+    invariant have_regions(entries, max_size)
     invariant are_changes(reports, entries, old entries, at)  // The rest have yet to be reported.
 
     if entry.state != :active { continue }
     update = entry.tracker.after_write(machine, written) else continue
     if update.has_moved {
       has_any_moved = true
-      if not entry.may_step { entry.state = :moved }
+      if entry.may_step {
+        entry.regions = regions_of(entry.tracker, max_size)
+      } else {
+        entry.state = :moved
+      }
     }
 
     if take update.change is some((before, after)) {
@@ -594,6 +617,46 @@ fn gather(entries: [Entry], edit needs: List<Span>, is_wanted: fn(Entry) -> Bool
   }
 
   merge(edit needs)
+}
+
+fn regions_of(tracker: Tracker, max_size: WatchSize) -> Regions {
+  claim never panics
+  claim are_regions_of(result, tracker, max_size)
+
+  var needs = List<Span>()
+  tracker.add_needs(edit needs)
+  Regions.of(needs, max_size)
+}
+
+// Adds a path's regions to those that are taken, if the machine has a watch for each.
+fn take_room(edit taken: Regions, wanted: Regions, limits: Limits) fails NoRoom {
+  spec size = limits.max_size
+
+  claim never panics
+  claim every at: Int {
+    taken.has(at) == ((old taken).has(at) or (succeeds and wanted.has(at)))
+  }
+
+  claim if succeeds { taken.count <= limits.slots } else { taken.count == old taken.count }
+  claim if fails {
+    every watches: List<Watch> {
+      if taken.are_watched_by(watches, size) and wanted.are_watched_by(watches, size) {
+        watches.size > limits.slots
+      }
+    }
+  }
+
+  spec before = taken
+  needed = taken.add_within(wanted, limits.slots)
+  prove every watches: List<Watch> {
+    if before.are_watched_by(watches, size) and wanted.are_watched_by(watches, size) {
+      needed <= watches.size
+    }
+  } by {
+    regions_take_watches(before, wanted, watches, size)
+  }
+
+  if needed > limits.slots { fail NoRoom { needed, slots: limits.slots } }
 }
 
 // Returns `needs` with those of one more path, if the machine can cover them all.

@@ -23,6 +23,7 @@ fn Sharing.update(
   edit watches: List<Watch>,
 ) -> List<Report> {
   proved require is_in_order(entries) and are_active_if_may_step(entries)
+  proved require have_regions(entries, planner.limits.max_size)
   proved require is_merged(plain_needs) and are_needs_of(plain_needs, entries)
   proved require fewest_watches(plain_needs, planner.limits.max_size) <= planner.limits.slots
   proved require every entry in entries { entry.may_step or not @stepped.has(entry.id) }
@@ -82,7 +83,9 @@ fn choose_stepped(
   was_stepped: Set<PathId>,
   edit notices: List<Report>,
 ) -> Set<PathId> {
-  proved require is_in_order(entries) and notices.is_empty()
+  proved require is_in_order(entries)
+    and have_regions(entries, limits.max_size)
+    and notices.is_empty()
   proved require is_merged(plain_needs)
     and fewest_watches(plain_needs, limits.max_size) <= limits.slots
   proved require every entry in entries { entry.may_step or not was_stepped.has(entry.id) }
@@ -100,37 +103,35 @@ fn choose_stepped(
     }
   }
 
-  // Keeping only whole blocks keeps this list short, however many paths share them.
-  var taken = widened(plain_needs, limits.max_size), stepped = Set<PathId>()
+  var taken = Regions.of(plain_needs, limits.max_size), stepped = Set<PathId>()
   for at, entry in entries {
-    invariant is_merged(taken) and fewest_watches(taken, limits.max_size) <= limits.slots
+    invariant taken.count <= limits.slots
 
-    // The blocks stand for just the bytes of the paths that have room so far.
+    // The regions stand for just the bytes of the paths that have room so far.
     invariant is_room_taken(taken, entries, at, plain_needs, stepped, limits.max_size)
     invariant need_stepping(stepped, entries, plain_needs, limits)
     invariant every later in at..entries.size { not stepped.has(entries[later].id) }
     invariant are_notices(notices) and gives_notices(notices, entries[..at], was_stepped, stepped)
 
     if not entry.may_step { continue }
-    needs = needs_with(taken, entry.tracker, limits) catch reason {
-      proof blocks_crowd_out_no_more(taken, entries, at, plain_needs, stepped, limits)
+    take_room(edit taken, entry.regions, limits) catch reason {
+      prove has_no_room_left(entries, at, plain_needs, stepped, limits)
       stepped.add(entry.id)
       if not was_stepped.has(entry.id) { notices.push(entry.notice(reason)) }
       continue
     }
 
-    taken = widened(needs, limits.max_size)
     if was_stepped.has(entry.id) { notices.push(entry.notice(none)) }
   }
 
   prove every needs: List<Span> {
     if is_merged(needs) and every address: u64 {
-      if covers(needs, address) { covers(taken, address) }
+      if covers(needs, address) { taken.holds(address, limits.max_size) }
     } {
       fewest_watches(needs, limits.max_size) <= limits.slots
     }
   } by {
-    part_takes_no_more(needs, taken, limits.max_size)
+    regions_are_enough(taken, needs, limits.max_size)
   }
 
   stepped

@@ -202,6 +202,26 @@ spec fn are_active_if_may_step(entries: [Entry]) -> Bool {
   every entry in entries { not entry.may_step or entry.state == :active }
 }
 
+spec fn have_regions(entries: [Entry], size: WatchSize) -> Bool {
+  every entry in entries {
+    not entry.may_step or are_regions_of(entry.regions, entry.tracker, size)
+  }
+}
+
+// Whether the regions hold all that a path depends on, and covering it takes a watch in each.
+spec fn are_regions_of(regions: Regions, tracker: Tracker, size: WatchSize) -> Bool {
+  (every address: u64 {
+    if tracker.needs(address) { regions.holds(address, size) }
+  })
+    and every watches: List<Watch> {
+      if are_no_larger(watches, size) and every address: u64 {
+        if tracker.needs(address) { is_watched(watches, address) }
+      } {
+        regions.are_watched_by(watches, size)
+      }
+    }
+}
+
 // Whether each path that may step is either covered by the watches, or stepped for lack of room.
 spec fn Sharing.is_right_for(
   self,

@@ -19,10 +19,8 @@ pub fn after<E: Copy>(
 }
 
 // How long `work` takes, rounded up by at most a half.
-pub fn time_for<E: Copy>(
-  debugger: Debugger,
-  work: concurrent fn(edit Debugger) fails E,
-) -> Duration fails E {
+pub fn time_for<E: Copy>(debugger: Debugger, work: concurrent fn(edit Debugger) fails E) -> Duration
+    fails E {
   sim.allow_panics(1000)
   var limit = 100us
   loop {

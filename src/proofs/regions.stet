@@ -85,10 +85,8 @@ proof fn watch_is_in_one_region(watch: Watch, size: WatchSize, address: u64) {
   claim region(address, size) == region(watch.address, size)
 }
 
-proof fn touched_is_watched(spans: [Span], limits: Limits, watches: [Watch], at: Int) {
-  spec size = limits.max_size
-
-  require is_allowed(watches, limits), is_cover(watches, spans), is_touched(spans, size, at)
+proof fn touched_is_watched(spans: [Span], size: WatchSize, watches: [Watch], at: Int) {
+  require are_no_larger(watches, size), is_cover(watches, spans), is_touched(spans, size, at)
 
   claim any watch in watches { region(watch.address, size) == at }
 
@@ -103,112 +101,61 @@ proof fn touched_is_watched(spans: [Span], limits: Limits, watches: [Watch], at:
   }
 }
 
-// Leaving out some bytes never makes the rest take more watches.
-pub proof fn part_takes_no_more(fewer: [Span], more: [Span], size: WatchSize) {
-  require is_merged(fewer), is_merged(more)
-  require every address: u64 {
-    if covers(fewer, address) { covers(more, address) }
-  }
-
-  claim fewest_watches(fewer, size) <= fewest_watches(more, size)
-
-  prove every at in 0..region(u64.max_value(), size) + 1 {
-    if is_touched(fewer, size, at) { is_touched(more, size, at) }
-  } by {
-    part_touches_no_more(fewer, more, size, at)
-  }
+// Whether an address is in one of the regions.
+pub spec fn Regions.holds(self, address: u64, size: WatchSize) -> Bool {
+  @has(region(address, size))
 }
 
-proof fn part_touches_no_more(fewer: [Span], more: [Span], size: WatchSize, at: Int) {
-  require every address: u64 {
-    if covers(fewer, address) { covers(more, address) }
-  }
-
-  require is_touched(fewer, size, at)
-  claim is_touched(more, size, at)
-
-  if fewer.first_where(span => region(span.first, size) <= at <= region(span.last, size))
-      is some(span) {
-    address = first_in_region(span, size, u64(at))
-    prove covers(fewer, address)
-  }
+pub spec fn are_no_larger(watches: [Watch], size: WatchSize) -> Bool {
+  every watch in watches { watch.size <= size }
 }
 
-proof fn rounds_to_regions(address: u64, size: WatchSize) {
-  claim region(address & ~u64(size - 1), size) == region(address, size)
-  claim region(address | u64(size - 1), size) == region(address, size)
-
-  region_by_mask(address | u64(size - 1), address, size)
-}
-
-proof fn largest_watch_is_region(watch: Watch, address: u64) {
-  claim (watch.address <= address < watch.address + watch.size)
-    == (region(address, watch.size) == region(watch.address, watch.size))
-}
-
-// Watches of the largest size that cover some spans cover each region that those touch.
-proof fn regions_are_watched(spans: [Span], blocks: [Span], size: WatchSize, watches: [Watch]) {
-  require all_have_size(watches, size), is_cover(watches, spans)
-  require every at: u64 {
-    if is_touched(blocks, size, at) { is_touched(spans, size, at) }
-  }
-
-  claim is_cover(watches, blocks)
-
-  prove every address: u64 {
-    if covers(blocks, address) { is_watched(watches, address) }
-  } by {
-    at = u64(region(address, size))
-
-    // Something else that's needed is in the same region.
-    prove is_touched(blocks, size, at)
-    region_is_watched(spans, size, watches, address)
-  }
-}
-
-proof fn region_is_watched(spans: [Span], size: WatchSize, watches: [Watch], address: u64) {
-  spec at = region(address, size)
-
-  require all_have_size(watches, size), is_cover(watches, spans), is_touched(spans, size, at)
-
-  claim is_watched(watches, address)
-
-  if spans.first_where(span => region(span.first, size) <= at <= region(span.last, size))
-      is some(span) {
-    // The watch on this needed byte takes in all of its region.
-    needed = first_in_region(span, size, u64(at))
-    prove covers(spans, needed)
-    if watches.first_where(watch => watch.address <= needed < watch.address + watch.size)
-        is some(watch) {
-      // So both addresses are in the watch's own region.
-      largest_watch_is_region(watch, needed)
-      largest_watch_is_region(watch, address)
+// Whether there's a watch in each of the regions.
+pub spec fn Regions.are_watched_by(self, watches: [Watch], size: WatchSize) -> Bool {
+  every at: Int {
+    if @has(at) {
+      any watch in watches { region(watch.address, size) == at }
     }
   }
 }
 
-pub spec fn enlarged(watches: [Watch], size: WatchSize) -> [Watch] {
-  watches.map(watch => Watch { address: watch.address & ~u64(size - 1), size })
+// Whether these are all the regions that some spans lie in, and no others.
+pub spec fn Regions.are_around(self, spans: [Span], size: WatchSize) -> Bool {
+  (every address: u64 {
+    if covers(spans, address) { @holds(address, size) }
+  })
+    and every watches: List<Watch> {
+      if are_no_larger(watches, size) and is_cover(watches, spans) {
+        @are_watched_by(watches, size)
+      }
+    }
 }
 
-pub proof fn enlarging_loses_nothing(watches: [Watch], limits: Limits) {
-  spec larger = enlarged(watches, limits.max_size)
-
-  require is_allowed(watches, limits)
-
-  claim is_allowed(larger, limits) and all_have_size(larger, limits.max_size)
-  claim every address: u64 {
-    if is_watched(watches, address) { is_watched(larger, address) }
+// Bytes take no more watches than there are regions that hold them.
+pub proof fn regions_are_enough(regions: Regions, spans: [Span], size: WatchSize) {
+  require is_merged(spans)
+  require every address: u64 {
+    if covers(spans, address) { regions.holds(address, size) }
   }
 
-  prove every address: u64 {
-    if is_watched(watches, address) { is_watched(larger, address) }
+  claim fewest_watches(spans, size) <= regions.count
+
+  prove every at: Int {
+    if is_touched(spans, size, at) { regions.has(at) }
   } by {
-    if watches.find_where(watch => watch.address <= address < watch.address + watch.size)
-        is some(at) {
-      watch_is_in_one_region(watches[at], limits.max_size, address)
-      rounds_to_regions(watches[at].address, limits.max_size)
-      largest_watch_is_region(larger[at], address)
+    if spans.first_where(span => region(span.first, size) <= at <= region(span.last, size))
+        is some(span) {
+      address = first_in_region(span, size, u64(at))
+      prove covers(spans, address)
     }
   }
+}
+
+// Each region takes a watch of its own.
+pub proof fn regions_take_watches(a: Regions, b: Regions, watches: [Watch], size: WatchSize) {
+  require a.are_watched_by(watches, size), b.are_watched_by(watches, size)
+  claim range_list(0, 1 << 64).count(at => a.has(at) or b.has(at)) <= watches.size
+
+  either = range_list(0, 1 << 64).filter(at => a.has(at) or b.has(at))
+  pigeonhole(either, at => at, watches.map(watch => region(watch.address, size)))
 }

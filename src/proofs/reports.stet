@@ -16,6 +16,7 @@ spec fn Entry.is_settled_from(self, earlier: Entry) -> Bool {
     and @text == earlier.text
     and @may_step == earlier.may_step
     and @tracker == earlier.tracker
+    and @regions == earlier.regions
     and if earlier.state == :moved { @state != :moved } else { @state == earlier.state }
 }
 

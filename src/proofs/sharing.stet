@@ -2,10 +2,10 @@
 
 part of watcher
 
-// Whether `taken` has all that the paths ahead of entry `at` depend on, and asks no more of watches
-// of the largest size.
+// Whether `taken` holds all that the paths ahead of entry `at` depend on, and covering them takes a
+// watch in each of its regions.
 spec fn is_room_taken(
-  taken: [Span],
+  taken: Regions,
   entries: [Entry],
   at: Int,
   plain_needs: [Span],
@@ -13,38 +13,15 @@ spec fn is_room_taken(
   size: WatchSize,
 ) -> Bool {
   (every address: u64 {
-    if is_taken(entries, at, plain_needs, stepped, address) { covers(taken, address) }
+    if is_taken(entries, at, plain_needs, stepped, address) { taken.holds(address, size) }
   })
     and every watches: List<Watch> {
-      if all_have_size(watches, size) and every address: u64 {
+      if are_no_larger(watches, size) and every address: u64 {
         if is_taken(entries, at, plain_needs, stepped, address) { is_watched(watches, address) }
       } {
-        is_cover(watches, taken)
+        taken.are_watched_by(watches, size)
       }
     }
-}
-
-// A path that doesn't fit beside whole blocks wouldn't fit beside the bytes that they stand for.
-proof fn blocks_crowd_out_no_more(
-  taken: [Span],
-  entries: [Entry],
-  at: Int,
-  plain_needs: [Span],
-  stepped: Set<PathId>,
-  limits: Limits,
-) {
-  require 0 <= at < entries.size
-  require is_room_taken(taken, entries, at, plain_needs, stepped, limits.max_size)
-  require has_no_room(taken, entries[at].tracker.subject, entries[at].tracker.sight(), limits)
-  claim has_no_room_left(entries, at, plain_needs, stepped, limits)
-
-  prove every watches: List<Watch> {
-    if is_allowed(watches, limits) {
-      not covers_in_turn(watches, entries, at, plain_needs, stepped)
-    }
-  } by {
-    enlarging_loses_nothing(watches, limits)
-  }
 }
 
 // Whether the reports are all notices, in order.
