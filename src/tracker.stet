@@ -19,7 +19,7 @@ pub type Tracker {
   // The runs of bytes that have any such bit, as offsets into the target.
   pieces: List<Span>,
   // The places that were read on the way to the target.
-  links: List<Span>,
+  pub readonly links: List<Span>,
   // It's kept even if it can't be read, in case a write is what maps it in.
   target: Span?,
   // The target's masked bytes, which mean nothing while the value is missing.
@@ -56,6 +56,15 @@ pub spec fn Tracker.is_current(self, memory: Memory) -> Bool {
 }
 
 pub spec fn Tracker.needs(self, address: u64) -> Bool { @subject.needs(@sight(), address) }
+
+pub spec fn Tracker.needs_any_of(self, span: Span) -> Bool {
+  any address: u64 { span.has(address) and @needs(address) }
+}
+
+// Whether an address is in the target, and isn't all padding.
+pub spec fn Tracker.target_needs(self, address: u64) -> Bool {
+  @subject.bits_at(@sight(), address) is some(bits) and bits != 0
+}
 
 // A write of every address stands for any change at all.
 pub spec fn Tracker.may_be_write(self, written: Span, before: Memory, after: Memory) -> Bool {
@@ -156,6 +165,30 @@ pub fn Tracker.add_needs(self, edit needs: List<Span>) {
   }
 }
 
+// The target, if padding splits it into several pieces.
+pub fn Tracker.padded_target(self) -> Span? {
+  claim if result is some(target) {
+    every address: u64 {
+      if @target_needs(address) { target.has(address) }
+    }
+  }
+
+  if @pieces.size > 1 { @target } else { none }
+}
+
+// The offsets in the target that a write overlaps, or none if it touched only neighbors and
+// padding.
+pub inline fn Tracker.part_touched_by(self, written: Span) -> Span? {
+  target = try @target
+  if not target.overlaps(written) { return none }
+  part = Span {
+    first: max(written.first, target.first) - target.first,
+    last: min(written.last, target.last) - target.first,
+  }
+
+  if any_overlaps(@pieces, part) { part } else { none }
+}
+
 // Catches up with a write. Returns none if it touched nothing that the path depends on.
 pub fn Tracker.after_write(edit self, machine: any Machine, written: Span) -> Update? {
   spec after = memory_of(machine)
@@ -187,13 +220,7 @@ pub fn Tracker.after_write(edit self, machine: any Machine, written: Span) -> Up
   }
 
   target = try @target
-  if not target.overlaps(written) { return none }
-  part = Span {
-    first: max(written.first, target.first) - target.first,
-    last: min(written.last, target.last) - target.first,
-  }
-
-  if not any_overlaps(@pieces, part) { return none }
+  part = try @part_touched_by(written)
   if @missing is not none { return @reload(machine) }
 
   // The rest of the value can't have changed, however large it is.

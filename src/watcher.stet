@@ -1,7 +1,8 @@
 // Shares a machine's few watches among the paths that a user has asked for.
 
-part watcher_sharing, watcher_terms, proofs/reports, proofs/sharing
+part watcher_filter, watcher_sharing, watcher_terms, proofs/reports, proofs/sharing
 
+import hint
 import ./cover { Limits, Planner, Watch, fewest_watches, is_allowed, is_cover, is_watched }
 import ./cover { Regions, WatchSize, are_no_larger, none_takes_fewer, regions_are_enough }
 import ./cover { regions_take_watches }
@@ -88,8 +89,8 @@ type Entry {
   state: State,
   may_step: Bool,
   // Where the path's bytes lie, if it may step. It's offered room whenever any path moves, so these
-  // are kept until it moves itself.
-  regions: Regions,
+  // are kept until it moves itself. The box keeps entries small, and so quick to go through.
+  regions: Box<Regions>,
 }
 
 fn Entry.is_active_plain(self) -> Bool { @state == :active and not @may_step }
@@ -226,7 +227,7 @@ pub fn Watcher.watch(
   if not may_step { @needs = needs_with(@needs, tracker, limits) }
   @last_address = min(@last_address, symbols.architecture.last_address())
   @last_id += 1
-  regions = if may_step { regions_of(tracker, limits.max_size) } else { Regions() }
+  regions = Box.of(if may_step { regions_of(tracker, limits.max_size) } else { Regions() })
   @entries.push(Entry { id: @last_id, text, tracker, state: :active, may_step, regions })
   _ = @sharing.update(edit machine, edit @planner, @entries, @needs, edit @watches)
   @last_id
@@ -297,7 +298,7 @@ pub fn Watcher.resume(
   update = tracker.reload(machine)
   proof none_takes_fewer(@needs, @planner.limits, @watches)
   if may_step {
-    @entries[at].regions = regions_of(tracker, @planner.limits.max_size)
+    @entries[at].regions = Box.of(regions_of(tracker, @planner.limits.max_size))
   } else {
     @needs = needs_with(@needs, tracker, @planner.limits)
   }
@@ -445,7 +446,7 @@ pub fn Watcher.after_write(
   if i128(address) + size - 1 > @last_address { return @refresh(edit machine) }
 
   written = Span { first: address, last: address + u64(size - 1) }
-  if not any_overlaps(@needs, written) and not any_overlaps(@sharing.may_step_needs, written) {
+  if not any_overlaps(@needs, written) and not @sharing.filter.is_touched_by(written, @entries) {
     return []
   }
 
@@ -543,7 +544,7 @@ fn update_entries(
     if update.has_moved {
       has_any_moved = true
       if entry.may_step {
-        entry.regions = regions_of(entry.tracker, max_size)
+        entry.regions = Box.of(regions_of(entry.tracker, max_size))
       } else {
         entry.state = :moved
       }

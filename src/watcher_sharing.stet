@@ -3,8 +3,7 @@
 part of watcher
 
 type Sharing {
-  // The bytes that the paths which may step depend on, whether or not they're stepped.
-  may_step_needs: List<Span> = [],
+  filter: Filter = Filter {},
   stepped: Set<PathId> = Set(),
   // Until this is true, the machine may have any watches, such as those of an earlier watcher.
   has_set_watches: Bool = false,
@@ -36,7 +35,7 @@ fn Sharing.update(
 
   // A debugger that never allows stepping doesn't pay for gathering its needs again.
   if not entries.any(entry => entry.may_step) {
-    @may_step_needs.clear()
+    @filter = Filter {}
     @stepped.clear()
     @place_watches(edit machine, edit planner, plain_needs, edit watches)
     return []
@@ -44,7 +43,7 @@ fn Sharing.update(
 
   var notices = List<Report>()
   @stepped = choose_stepped(entries, plain_needs, planner.limits, @stepped, edit notices)
-  gather(entries, edit @may_step_needs, entry => entry.may_step)
+  @filter.fill(entries)
 
   var needs = List<Span>()
   gather(entries, edit needs, entry => entry.state == :active and not @stepped.has(entry.id))

@@ -230,11 +230,7 @@ spec fn Sharing.is_right_for(
   watches: [Watch],
   limits: Limits,
 ) -> Bool {
-  is_merged(@may_step_needs)
-    and (every address: u64 {
-      covers(@may_step_needs, address)
-        == any entry in entries { entry.may_step and entry.tracker.needs(address) }
-    })
+  @filter.is_for(entries)
     and (every entry in entries {
       not entry.may_step or @stepped.has(entry.id) or every address: u64 {
         if entry.tracker.needs(address) { is_watched(watches, address) }

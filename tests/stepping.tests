@@ -1,6 +1,7 @@
 // Paths that may step, as a debugger sees them.
 
-import watchpath { BadPath, Change, NoRoom, Notice, TooLarge }
+import random
+import watchpath { BadPath, Change, Field, NoRoom, Notice, TooLarge }
 import ../src/sample { pointer }
 import ./debugger { Debugger, buffer, current, guest, guest_job, root, root_job, status, text }
 
@@ -182,4 +183,26 @@ test "a bad path or a target over the size limit is refused even if it may step"
   }
 
   expect debugger.stepped() == [] and debugger.watch("root") == 1
+}
+
+test "a write is found among padded targets that lie inside each other" (seed: u64) {
+  var rng = random.new(seed), debugger = Debugger(slots: rng.below(5))
+  debugger.symbols.add_record("Pair", 4, [
+    Field { name: "left", offset: 0, type: :unsigned(1) },
+    Field { name: "right", offset: 2, type: :unsigned(1) },
+  ])
+
+  arrays = List.filled_by(rng.below(7), _ => (rng.below(64), 1 + rng.below(1 + rng.below(16))))
+  for at, (start, count) in arrays {
+    debugger.symbols.add_variable("a{at}", buffer + u64(start), :array(:record("Pair"), count))
+    _ = debugger.watch("a{at}", may_step: true)
+  }
+
+  for offset in 0..128 {
+    changed = arrays.count(
+      ((start, count)) => 0 <= offset - start < 4 * count and (offset - start) % 2 == 0
+    )
+    debugger.machine.refuses_loads = changed == 0
+    expect debugger.write(buffer + u64(offset), [1]).1.size == changed
+  }
 }

@@ -103,7 +103,8 @@ spec fn Watcher.is_missed_by(self, before: Memory, after: Memory, from: Int, to:
   })
     and every address: u64 {
       if from <= address < to {
-        not covers(@needs, address) and not covers(@sharing.may_step_needs, address)
+        not covers(@needs, address)
+          and not any entry in @entries { entry.may_step and entry.tracker.needs(address) }
       }
     }
 }
