@@ -48,6 +48,29 @@ test "nor does one that's only crowded out" {
   expect debugger.stepped() == [] and debugger.watches() == "0x800000+{8 << 20}"
 }
 
+// A table of pointers that are each in a region of their own.
+fn Debugger.fill_table(edit self, address: u64, count: Int) {
+  for at in 0..count {
+    _ = @machine.write(address + u64(8 * at), pointer(u64(at + 1) << 32))
+  }
+}
+
+test "a write that suspends one path or thousands is quick beside a padded array" {
+  wild_count = each(4, 2000)
+  var debugger = Debugger.large(Limits { slots: 4, max_size: 1 << 31 })
+  debugger.symbols.add_variable("jobs", 0x100, :pointer(:pointer(:record("Job"))))
+  for at in 0..2000 { _ = debugger.watch("jobs[{at}]->status") }
+  _ = debugger.watch("buffer")
+  debugger.fill_table(0x1000, wild_count)
+
+  reason = "it takes at least 5 watches, and the machine has 4"
+  expected =
+    List.filled_by(wild_count - 3, at => "jobs[{at + 3}]->status is no longer watched: {reason}")
+  expect after(debugger, 500ms, (edit own) => {
+    expect own.write(0x100, pointer(0x1000)).1 == expected
+  }).watches() == "0x0+{16 << 20} 0x100000000+1 0x200000000+1 0x300000000+1"
+}
+
 const array_at: u64 = 0x1_0000
 const item_count = 2048
 
