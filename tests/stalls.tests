@@ -129,3 +129,28 @@ test "whatever is stepped and whatever moves, padding costs the moves nothing" (
   id = debugger.watch("padded", may_step: true)
   expect after(debugger, limit, (edit own) => { _ = own.move_p(200) }).watcher.is_stepped(id)
 }
+
+const path_count = 200
+type Count = Int where 1 <= it <= path_count / 2
+
+test "however many paths a write suspends, it takes a few times as long as if they fit, at most" (
+  shape: Shape,
+  fitting: Count,
+  extra: Count,
+) {
+  // These are the watches that the pointer and its table take.
+  for_links = 8.ceil_div(1 << shape.watch_shift) + (8 * path_count).ceil_div(1 << shape.watch_shift)
+  var debugger = shape.debugger(shape.watches_needed() + for_links + fitting)
+  debugger.symbols.add_variable("items", 0x100, :pointer(:pointer(:record("Item"))))
+  for at in 0..path_count { _ = debugger.watch("items[{at}]->status") }
+  _ = debugger.watch("padded")
+
+  debugger.fill_table(0x1000, fitting)
+  limit = 3 * time_for(debugger, (edit own) => { expect own.write(0x100, pointer(0x1000)).1 == [] })
+
+  debugger.fill_table(0x1000, fitting + extra)
+  _ = after(debugger, limit, (edit own) => {
+    reports = own.write(0x100, pointer(0x1000)).1
+    expect reports.any(report => report.contains("no longer watched"))
+  })
+}
