@@ -6,7 +6,7 @@
 // nothing can open the way to others that save a lot. So each block gets a table of its least cost
 // for each number of splits, which is worked out from the tables of its halves.
 
-part cover_regions, proofs/regions, proofs/tree
+part cover_regions, proofs/regions, proofs/taken, proofs/tree
 
 import ./spans { Span, any_overlaps, covers, is_merged, merge }
 

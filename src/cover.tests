@@ -36,9 +36,9 @@ test "regions are counted once each, up to the top of memory" {
   expect regions.runs == [Span { first: 0, last: 2 }, Span { first: top >> 3, last: top >> 3 }]
   expect regions.count == 4
 
-  var last = Regions.of([Span { first: top - 1, last: top }], 1)
-  expect last.add_within(Regions.of([Span { first: 0, last: top }], 1), 9) == i128(top) + 1
-  expect last.count == 2
+  taken = Taken.of([Span { first: top - 1, last: top }], 1)
+  expect taken.count_with(Regions.of([Span { first: 0, last: top }], 1)) == i128(top) + 1
+  expect taken.count_with(Regions.of([Span { first: top, last: top }], 1)) == 2
 }
 
 // Plans for the bytes at `base + needed[i]`, and compares that with the plain version.

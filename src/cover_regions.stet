@@ -7,12 +7,19 @@ part of cover
 pub type Regions {
   // The regions' numbers.
   runs: List<Span>,
-  pub readonly count: i128,
+  count: i128,
 }
   claim is_merged(@runs) and @count == range_list(0, 1 << 64).count(at => @has(at))
 
 pub spec fn Regions.has(self, at: Int) -> Bool {
+  opaque
   any run in @runs { run.first <= at <= run.last }
+}
+
+fn Regions.includes(self, number: u64) -> Bool {
+  claim result == @has(number)
+
+  any_overlaps(@runs, Span { first: number, last: number })
 }
 
 pub fn Regions.new() -> Regions { Regions { runs: [], count: 0 } }
@@ -20,8 +27,16 @@ pub fn Regions.new() -> Regions { Regions { runs: [], count: 0 } }
 // The spans may be in any order, and may overlap.
 pub fn Regions.of(spans: [Span], size: WatchSize) -> Regions {
   claim never panics
-  claim result.are_around(spans, size)
-  claim if is_merged(spans) { result.count == fewest_watches(spans, size) }
+  claim every at: u64 { result.has(at) == is_touched(spans, size, at) }
+  claim every address: u64 {
+    if covers(spans, address) { result.holds(address, size) }
+  }
+
+  claim every watches: List<Watch> {
+    if are_no_larger(watches, size) and is_cover(watches, spans) {
+      result.are_watched_by(watches, size)
+    }
+  }
 
   shift = size.trailing_zeros()
   var runs = List<Span>()
@@ -40,9 +55,9 @@ pub fn Regions.of(spans: [Span], size: WatchSize) -> Regions {
   merge(edit runs)
   regions = Regions { count: fewest_watches(runs, 1), runs }
   prove every watches: List<Watch> {
-    every at: Int {
+    every at: u64 {
       if are_no_larger(watches, size) and is_cover(watches, spans) and regions.has(at) {
-        any watch in watches { region(watch.address, size) == at }
+        has_watch_in(watches, size, at)
       }
     }
   } by {
@@ -52,41 +67,80 @@ pub fn Regions.of(spans: [Span], size: WatchSize) -> Regions {
   regions
 }
 
-// Adds some more regions, unless that would make more than `most` in all. Returns how many it
-// makes, either way. If it adds none, the work goes by the smaller of the two sets.
-pub fn Regions.add_within(edit self, more: Regions, most: Size) -> i128 {
-  claim never panics
-  claim result == range_list(0, 1 << 64).count(at => (old self).has(at) or more.has(at))
-  claim every at: Int {
-    @has(at) == ((old self).has(at) or (result <= most and more.has(at)))
-  }
+// The regions that paths have been given so far. It's a set, so that adding a few to many is quick.
+pub type Taken { numbers: Set<u64> }
 
-  claim @count == if result <= most { result } else { old @count }
-
-  total = if more.count < @count {
-    @count + more.count_outside(self)
-  } else {
-    more.count + @count_outside(more)
-  }
-
-  if @count < total <= most {
-    @runs.extend(more.runs)
-    merge(edit @runs)
-    @count = total
-  }
-
-  total
+pub spec fn Taken.has(self, at: Int) -> Bool {
+  opaque
+  0 <= at < 1 << 64 and @numbers.has(u64(at))
 }
 
-fn Regions.count_outside(self, other: Regions) -> i128 {
-  claim result == range_list(0, 1 << 64).count(at => @has(at) and not other.has(at))
+pub spec fn Taken.count(self) -> Int { range_list(0, 1 << 64).count(at => @has(at)) }
 
-  var count: i128 = 0
-  for run in @runs {
-    for at in run.first..=run.last {
-      if not any_overlaps(other.runs, Span { first: at, last: at }) { count += 1 }
+pub fn Taken.of(spans: [Span], size: WatchSize) -> Taken {
+  proved require is_merged(spans)
+  claim result.is_around(spans, size) and result.count() == fewest_watches(spans, size)
+
+  var taken = Taken { numbers: Set() }
+  prove every at: u64 { not taken.has(at) }
+  regions = Regions.of(spans, size)
+  taken.add(regions)
+  prove every at: u64 { taken.has(at) == regions.has(at) }
+  proof counts_touched(taken, spans, size)
+  taken
+}
+
+pub fn Taken.add(edit self, regions: Regions) {
+  claim never panics
+  claim every at: u64 { @has(at) == ((old self).has(at) or regions.has(at)) }
+
+  spec var done: i128 = 0
+  for place, run in regions.runs {
+    invariant done == regions.end_of(place)
+    invariant every at: u64 {
+      @has(at) == ((old self).has(at) or (regions.has(at) and at < done))
+    }
+
+    proof has_run(regions, place)
+    for number in run.first..=run.last {
+      invariant every at: u64 {
+        @has(at) == ((old self).has(at) or (regions.has(at) and at < number))
+      }
+
+      spec before = self
+      @numbers.add(number)
+      prove every at: u64 { @has(at) == (before.has(at) or at == number) }
+    }
+
+    spec done = run.last + 1
+  }
+}
+
+// How many regions there would be with some more. It only goes through the smaller of the two sets.
+pub fn Taken.count_with(self, more: Regions) -> i128 {
+  claim never panics
+  claim result == @count_below(more, 1 << 64)
+
+  if more.count > @numbers.size {
+    proof counts_others(self, more)
+    return more.count + @numbers.count(number => not more.includes(number))
+  }
+
+  proof counts_numbers(self, more)
+  var count: i128 = @numbers.size
+  for place, run in more.runs {
+    invariant count == @count_below(more, more.end_of(place))
+
+    proof has_run(more, place)
+    proof counts_gap(self, more, more.end_of(place), run.first)
+    for number in run.first..=run.last {
+      invariant count == @count_below(more, number)
+
+      proof counts_next(self, more, number)
+      if not @numbers.has(number) { count += 1 }
     }
   }
 
+  proof counts_gap(self, more, more.end_of(more.runs.size), 1 << 64)
   count
 }

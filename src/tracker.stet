@@ -179,11 +179,19 @@ pub fn Tracker.padded_target(self) -> Span? {
 // The offsets in the target that a write overlaps, or none if it touched only neighbors and
 // padding.
 pub inline fn Tracker.part_touched_by(self, written: Span) -> Span? {
+  claim (result is not none) == any address: u64 { written.has(address) and @target_needs(address) }
+
   target = try @target
   if not target.overlaps(written) { return none }
   part = Span {
     first: max(written.first, target.first) - target.first,
     last: min(written.last, target.last) - target.first,
+  }
+
+  prove every piece in @pieces {
+    if piece.overlaps(part) {
+      @target_needs(u64(target.first + max(piece.first, part.first)))
+    }
   }
 
   if any_overlaps(@pieces, part) { part } else { none }

@@ -4,7 +4,7 @@ part watcher_filter, watcher_sharing, watcher_terms, proofs/reports, proofs/shar
 
 import hint
 import ./cover { Limits, Planner, Watch, fewest_watches, is_allowed, is_cover, is_watched }
-import ./cover { Regions, WatchSize, are_no_larger, none_takes_fewer, regions_are_enough }
+import ./cover { Regions, Taken, WatchSize, are_no_larger, none_takes_fewer, regions_are_enough }
 import ./cover { regions_take_watches }
 import ./machine { Machine, is_modeled, memory_of, watches_of }
 import ./memory { Memory }
@@ -591,18 +591,24 @@ fn make_room(
   // The paths that stayed where they were fitted before, so they still do.
   gather(entries, edit needs, entry => entry.is_active_plain())
   proof none_takes_fewer(needs, limits, _watches)
+  var taken = Taken.of(needs, limits.max_size)
   for at, edit entry in entries {
     invariant adds_suspensions(reports, old reports, entries, old entries, at, needs, limits)
+    invariant taken.is_around(needs, limits.max_size) and taken.count() <= limits.slots
 
     if entry.state != :moved { continue }
-    needs = needs_with(needs, entry.tracker, limits) catch reason {
+    take_room(edit taken, regions_of(entry.tracker, limits.max_size), limits) catch reason {
       entry.state = :suspended
       reports.push(:suspended(Suspension { id: entry.id, path: entry.text, reason }))
       continue
     }
 
+    entry.tracker.add_needs(edit needs)
     entry.state = :active
   }
+
+  merge(edit needs)
+  proof regions_are_enough(taken, needs, limits.max_size)
 }
 
 fn gather(entries: [Entry], edit needs: List<Span>, is_wanted: fn(Entry) -> Bool) {
@@ -630,34 +636,34 @@ fn regions_of(tracker: Tracker, max_size: WatchSize) -> Regions {
 }
 
 // Adds a path's regions to those that are taken, if the machine has a watch for each.
-fn take_room(edit taken: Regions, wanted: Regions, limits: Limits) fails NoRoom {
+fn take_room(edit taken: Taken, wanted: Regions, limits: Limits) fails NoRoom {
   spec size = limits.max_size
 
   claim never panics
-  claim every at: Int {
+  claim every at: u64 {
     taken.has(at) == ((old taken).has(at) or (succeeds and wanted.has(at)))
   }
 
-  claim if succeeds { taken.count <= limits.slots } else { taken.count == old taken.count }
+  claim if succeeds { taken.count() <= limits.slots } else { identical(taken, old taken) }
   claim if fails {
     every watches: List<Watch> {
-      if taken.are_watched_by(watches, size) and wanted.are_watched_by(watches, size) {
+      if taken.is_watched_by(watches, size) and wanted.are_watched_by(watches, size) {
         watches.size > limits.slots
       }
     }
   }
 
-  spec before = taken
-  needed = taken.add_within(wanted, limits.slots)
+  needed = taken.count_with(wanted)
   prove every watches: List<Watch> {
-    if before.are_watched_by(watches, size) and wanted.are_watched_by(watches, size) {
+    if taken.is_watched_by(watches, size) and wanted.are_watched_by(watches, size) {
       needed <= watches.size
     }
   } by {
-    regions_take_watches(before, wanted, watches, size)
+    regions_take_watches(taken, wanted, watches, size)
   }
 
   if needed > limits.slots { fail NoRoom { needed, slots: limits.slots } }
+  taken.add(wanted)
 }
 
 // Returns `needs` with those of one more path, if the machine can cover them all.

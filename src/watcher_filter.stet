@@ -49,9 +49,14 @@ fn Filter.is_touched_by(self, written: Span, entries: [Entry]) -> Bool {
 
 fn Filter.search(self, written: Span, entries: [Entry]) -> Bool {
   proved require @is_for(entries)
+  claim result == any entry in entries { entry.may_step and entry.tracker.needs_any_of(written) }
 
   // This keeps `after_write` small enough to be inlined where it's called.
   hint.no_inline()
+  prove every span in @spans {
+    if span.overlaps(written) { covers(@spans, max(span.first, written.first)) }
+  }
+
   if any_overlaps(@spans, written) { return true }
   from = @padded.partition_point(target => target.bounds.last < written.first)
   for target in @padded[from..] {

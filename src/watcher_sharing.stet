@@ -102,9 +102,9 @@ fn choose_stepped(
     }
   }
 
-  var taken = Regions.of(plain_needs, limits.max_size), stepped = Set<PathId>()
+  var taken = Taken.of(plain_needs, limits.max_size), stepped = Set<PathId>()
   for at, entry in entries {
-    invariant taken.count <= limits.slots
+    invariant taken.count() <= limits.slots
 
     // The regions stand for just the bytes of the paths that have room so far.
     invariant is_room_taken(taken, entries, at, plain_needs, stepped, limits.max_size)

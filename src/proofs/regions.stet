@@ -100,62 +100,3 @@ proof fn touched_is_watched(spans: [Span], size: WatchSize, watches: [Watch], at
     }
   }
 }
-
-// Whether an address is in one of the regions.
-pub spec fn Regions.holds(self, address: u64, size: WatchSize) -> Bool {
-  @has(region(address, size))
-}
-
-pub spec fn are_no_larger(watches: [Watch], size: WatchSize) -> Bool {
-  every watch in watches { watch.size <= size }
-}
-
-// Whether there's a watch in each of the regions.
-pub spec fn Regions.are_watched_by(self, watches: [Watch], size: WatchSize) -> Bool {
-  every at: Int {
-    if @has(at) {
-      any watch in watches { region(watch.address, size) == at }
-    }
-  }
-}
-
-// Whether these are all the regions that some spans lie in, and no others.
-pub spec fn Regions.are_around(self, spans: [Span], size: WatchSize) -> Bool {
-  (every address: u64 {
-    if covers(spans, address) { @holds(address, size) }
-  })
-    and every watches: List<Watch> {
-      if are_no_larger(watches, size) and is_cover(watches, spans) {
-        @are_watched_by(watches, size)
-      }
-    }
-}
-
-// Bytes take no more watches than there are regions that hold them.
-pub proof fn regions_are_enough(regions: Regions, spans: [Span], size: WatchSize) {
-  require is_merged(spans)
-  require every address: u64 {
-    if covers(spans, address) { regions.holds(address, size) }
-  }
-
-  claim fewest_watches(spans, size) <= regions.count
-
-  prove every at: Int {
-    if is_touched(spans, size, at) { regions.has(at) }
-  } by {
-    if spans.first_where(span => region(span.first, size) <= at <= region(span.last, size))
-        is some(span) {
-      address = first_in_region(span, size, u64(at))
-      prove covers(spans, address)
-    }
-  }
-}
-
-// Each region takes a watch of its own.
-pub proof fn regions_take_watches(a: Regions, b: Regions, watches: [Watch], size: WatchSize) {
-  require a.are_watched_by(watches, size), b.are_watched_by(watches, size)
-  claim range_list(0, 1 << 64).count(at => a.has(at) or b.has(at)) <= watches.size
-
-  either = range_list(0, 1 << 64).filter(at => a.has(at) or b.has(at))
-  pigeonhole(either, at => at, watches.map(watch => region(watch.address, size)))
-}

@@ -5,7 +5,7 @@ part of watcher
 // Whether `taken` holds all that the paths ahead of entry `at` depend on, and covering them takes a
 // watch in each of its regions.
 spec fn is_room_taken(
-  taken: Regions,
+  taken: Taken,
   entries: [Entry],
   at: Int,
   plain_needs: [Span],
@@ -19,7 +19,7 @@ spec fn is_room_taken(
       if are_no_larger(watches, size) and every address: u64 {
         if is_taken(entries, at, plain_needs, stepped, address) { is_watched(watches, address) }
       } {
-        taken.are_watched_by(watches, size)
+        taken.is_watched_by(watches, size)
       }
     }
 }
