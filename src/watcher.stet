@@ -136,6 +136,10 @@ pub type Watcher {
   claim every entry in @entries {
     @last_address <= entry.tracker.subject.architecture.last_address()
   }
+  // A path that's been forgotten has no say in it.
+  claim @last_address == u64.max_value() or any entry in @entries {
+    @last_address == entry.tracker.subject.architecture.last_address()
+  }
   claim is_in_order(@entries)
     and @last_id >= 0
     and every entry in @entries { 1 <= entry.id <= @last_id }

@@ -1,6 +1,7 @@
 // One watcher that's used for programs with different pointer sizes.
 
-import watchpath { Architecture, Limits, PathId, Simulator, Symbols, Watcher }
+import watchpath { Architecture, IntegerSize, Limits, PathId, Simulator, Symbols, Watcher }
+import ../src/sample { pointer }
 import ../src/strict_machine { StrictMachine }
 import ./debugger { Debugger }
 
@@ -10,8 +11,8 @@ fn start(base: u64, size: Size) -> Debugger {
   Debugger { machine, symbols: Symbols(), watcher: Watcher(limits) }
 }
 
-fn Debugger.watch_in_32_bits(edit self, name: Str, address: u64) -> PathId {
-  var symbols = Symbols(Architecture { pointer_size: 4 })
+fn Debugger.watch_byte(edit self, pointer_size: IntegerSize, name: Str, address: u64) -> PathId {
+  var symbols = Symbols(Architecture { pointer_size })
   symbols.add_variable(name, address, :unsigned(1))
   @watcher.watch(edit @machine, symbols, name)
 }
@@ -19,7 +20,7 @@ fn Debugger.watch_in_32_bits(edit self, name: Str, address: u64) -> PathId {
 test "a forgotten 32-bit path doesn't make a write above 4 GiB read memory" {
   base: u64 = 0x5555_0000_0000
   var debugger = start(base, 16 << 20)
-  x = debugger.watch_in_32_bits("x", 0x100)
+  x = debugger.watch_byte(4, "x", 0x100)
   _ = debugger.watcher.unwatch(edit debugger.machine, x)
   debugger.symbols.add_variable("array", base, :array(:unsigned(1), 8 << 20))
   _ = debugger.watch("array", may_step: true)
@@ -33,8 +34,8 @@ test "a forgotten 32-bit path doesn't make a write above 4 GiB read memory" {
 
 test "a write still wraps around for a 32-bit path that's left" {
   var debugger = start(0, 0x200)
-  x = debugger.watch_in_32_bits("x", 0x100)
-  _ = debugger.watch_in_32_bits("low", 0)
+  x = debugger.watch_byte(4, "x", 0x100)
+  _ = debugger.watch_byte(4, "low", 0)
   _ = debugger.watcher.unwatch(edit debugger.machine, x)
 
   // This is the second of two bytes written at 0xffff_ffff.
@@ -42,4 +43,44 @@ test "a write still wraps around for a 32-bit path that's left" {
   expect debugger.watcher.after_write(edit debugger.machine, 0xffff_ffff, 2)
       .map(report => "{report}")
     == ["low changed from 0 to 7"]
+}
+
+type Step = watch(IntegerSize) | watch_and_suspend(IntegerSize) | forget(u8)
+
+// Watches a path that outgrows the watches once its pointer is set.
+fn Debugger.suspend_one(edit self, pointer_size: IntegerSize) -> PathId {
+  var symbols = Symbols(Architecture { pointer_size })
+  symbols.add_variable("p", 0x10, :pointer(:array(:unsigned(8), 4)))
+  id = @watcher.watch(edit @machine, symbols, "*p")
+  _ = @write(0x10, pointer(0x40))
+  _ = @write(0x10, pointer(0))
+  expect not @watcher.is_active(id)
+  id
+}
+
+test "only the paths that are left decide whether a write wraps around" (steps: List<Step>) {
+  var debugger = start(0, 0x100), paths = List<(PathId, IntegerSize)>(), value: u8 = 0
+  low = debugger.watch_byte(8, "low", 0)
+  for step in steps {
+    match step {
+      :watch(size) => paths.push((debugger.watch_byte(size, "x", 1), size))
+      :watch_and_suspend(size) => paths.push((debugger.suspend_one(size), size))
+      :forget(pick) => if not paths.is_empty() {
+        _ = debugger.watcher.unwatch(edit debugger.machine, paths.remove(pick % paths.size).0)
+      }
+    }
+
+    for pointer_size in 1..=8 {
+      wraps = pointer_size == 8 or paths.any(((_, size)) => size <= pointer_size)
+      if wraps {
+        value = value +% 1
+        _ = debugger.machine.write(0, [value])
+      }
+
+      debugger.machine.refuses_loads = not wraps
+      last = Architecture { pointer_size }.last_address()
+      _ = debugger.watcher.after_write(edit debugger.machine, last, 2)
+      expect debugger.watcher.value(low) == :unsigned(value)
+    }
+  }
 }
