@@ -33,6 +33,8 @@ machine's watches, "the watches" are those that are left.
    machine has no more set than are left, whatever it had before this watcher.
 10. If I set none aside, I get the same answers as if that weren't possible, as fast, and need no code
     for it.
+11. A write that touches nothing that my paths depend on reads no memory, whatever I've watched and
+    forgotten, unless it runs past the last address.
 
 ## Other rules
 ### Finding room
@@ -51,9 +53,8 @@ machine's watches, "the watches" are those that are left.
   nothing, so an active plain path stays plain.
 - Only a write or a refresh gives a notice that a path needs stepping, or no longer does. The number in
   one is the fewest watches for that path along with the plain and older paths that are on the watches.
-- A write that touches nothing that any path depends on reads no memory, and is as quick while a path
-  is stepped. One that runs past the last address may have wrapped around, so it counts as touching
-  everything.
+- A write that touches nothing that any path depends on is as quick while a path is stepped.
+- A write that runs past the last address may have wrapped around, so it counts as touching everything.
 - The first `watch` or `set_aside` that succeeds replaces whatever watches the machine has, even with
   none. After that, they're set only when they differ from the ones that this watcher last set.
 

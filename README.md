@@ -89,6 +89,11 @@ Unlike in C, an array doesn't stand for a pointer, so write `jobs[0]` and not `*
 **Types** are integers, bit fields, floats, pointers, arrays, flexible arrays, and records, whose
 fields may overlap as in a union (src/types.stet). Variables stay at one address.
 
+**Programs with different pointer sizes** can share a watcher. A write that runs past the last address
+may have wrapped around, so it makes the watcher read every target again. While you have paths of
+several sizes, active or suspended, the lowest last address counts for all of them. So with one 32-bit
+path, each write above 4 GiB costs a `refresh`, until you `unwatch` that path.
+
 **A target** can have up to 64 MiB, padding included, since the watcher keeps copies of it. To change
 that, write `Watcher(limits, max_target_size: 1 << 30)`.
 

@@ -144,6 +144,8 @@ pub fn Tracker.value(self) -> Value {
   decode(@path.type, @bytes, @architecture.byte_order)
 }
 
+pub fn Tracker.last_address(self) -> u64 { @architecture.last_address() }
+
 // Adds the spans where a write could change the value or move the path.
 pub fn Tracker.add_needs(self, edit needs: List<Span>) {
   claim never panics

@@ -103,7 +103,7 @@ pub type Watcher {
   last_id: PathId,
   // All that the machine has, whatever is set aside.
   machine_limits: Limits,
-  // The top of the debugged program's memory.
+  // The top of the debugged program's memory, or the lowest one if its paths differ.
   last_address: u64,
   max_target_size: Size,
   // The bytes that the active plain paths depend on. Only these decide whether a plain path fits.
@@ -255,6 +255,7 @@ pub fn Watcher.unwatch(edit self, edit machine: any Machine, id: PathId) -> Bool
 
   at = @position(id) else return false
   @entries.remove(at)
+  @last_address = @entries.map(entry => entry.tracker.last_address()).min() else u64.max_value()
   gather(@entries, edit @needs, entry => entry.is_active_plain())
   proof none_takes_fewer(@needs, @planner.limits, @watches)
   _ = @sharing.update(edit machine, edit @planner, @entries, @needs, edit @watches)
