@@ -346,3 +346,13 @@ test "a variable of any type is either watched or refused" (type: Type) {
 
   expect session.watcher.is_active(id) and session.refresh() == ""
 }
+
+test "each message has the right noun for any number of watches, and plain digits" {
+  count = each(0, 1, 2, 11, 21, 1000, 1 << 20)
+  other = each(0, 1, 1000)
+  noun = if count == 1 { "watch" } else { "watches" }
+  expect "{NoRoom { needed: count, slots: other }}"
+    == "it takes at least {count} {noun}, and the machine has {other}"
+  expect "{TooMany { count: other, total: count }}"
+    == "can't set aside {other} of the machine's {count} {noun}"
+}
