@@ -24,7 +24,7 @@ pub data NoRoom { needed: i128, slots: Size }
 
 NoRoom is Shown {
   fn text(self) -> Text {
-    "it takes at least {@needed} watches, and the machine has {@slots}"
+    "it takes at least {watch_count(@needed)}, and the machine has {@slots}"
   }
 }
 
@@ -41,7 +41,13 @@ TooLarge is Shown {
 pub data TooMany { count: Size, total: Size }
 
 TooMany is Shown {
-  fn text(self) -> Text { "can't set aside {@count} of the machine's {@total} watches" }
+  fn text(self) -> Text {
+    "can't set aside {@count} of the machine's {watch_count(@total)}"
+  }
+}
+
+fn watch_count(count: i128) -> Text {
+  if count == 1 { "1 watch" } else { "{count} watches" }
 }
 
 pub data UnknownPath { id: PathId }
