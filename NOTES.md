@@ -1,11 +1,5 @@
 # Notes
 
-## Open questions
-1. **What if the active plain paths don't fit in the watches that would be left?** The ticket doesn't
-   say, and it can't both take effect and keep those paths watched. For now the call is refused with
-   `NoRoom` and changes nothing, so the debugger has to forget a path or do without the breakpoint. The
-   other way is to suspend some paths, but then the call would have to choose them, and report them.
-
 ## Rules that must always hold
 A request can say that its path *may step*. Any other path is *plain*. These rules take it that I tell
 the watcher of each trap, and of every write while any path is stepped. If I've *set aside* some of the
@@ -55,12 +49,17 @@ machine's watches, "the watches" are those that are left.
   one is the fewest watches for that path along with the plain and older paths that are on the watches.
 - A write that touches nothing that any path depends on is as quick while a path is stepped.
 - A write that runs past the last address may have wrapped around, so it counts as touching everything.
+- While a path stays stepped and doesn't move, its padding doesn't slow the moves of other paths,
+  whether it's too large for the watches or only crowded out.
+- A write that suspends paths takes at most a few times as long as one where everything fits, however
+  many it suspends.
 - The first `watch` or `set_aside` that succeeds replaces whatever watches the machine has, even with
   none. After that, they're set only when they differ from the ones that this watcher last set.
 
 ### Setting watches aside
-- When it's refused because the plain paths wouldn't fit, the `NoRoom` gives the fewest watches that
-  they take together, and the number that would have been left.
+- If the active plain paths wouldn't fit in the watches that would be left, it's refused and changes
+  nothing. The `NoRoom` gives the fewest watches that they take together, and the number that would
+  have been left.
 - Only the bytes that a plain path depends on now have to fit. So one with a null pointer stays active,
   and can be resumed, even if its target has more data than the watches that are left could cover. It's
   suspended when it gets that target.
