@@ -66,6 +66,10 @@ pub spec fn Tracker.target_needs(self, address: u64) -> Bool {
   @subject.bits_at(@sight(), address) is some(bits) and bits != 0
 }
 
+pub spec fn Tracker.target_needs_any_of(self, span: Span) -> Bool {
+  any address: u64 { span.has(address) and @target_needs(address) }
+}
+
 // A write of every address stands for any change at all.
 pub spec fn Tracker.may_be_write(self, written: Span, before: Memory, after: Memory) -> Bool {
   written.size() == 1 << 64 or @subject.is_write(before, after, written.first, written.last + 1)
@@ -181,7 +185,7 @@ pub fn Tracker.padded_target(self) -> Span? {
 // The offsets in the target that a write overlaps, or none if it touched only neighbors and
 // padding.
 pub inline fn Tracker.part_touched_by(self, written: Span) -> Span? {
-  claim (result is not none) == any address: u64 { written.has(address) and @target_needs(address) }
+  claim (result is not none) == @target_needs_any_of(written)
 
   target = try @target
   if not target.overlaps(written) { return none }

@@ -12,9 +12,8 @@ type Filter {
   padded: List<Padded> = [],
 }
 
-// `bounds` begins where the target does, and ends with the furthest target so far. That keeps both
-// ends in order for a binary search, even if targets overlap.
-type Padded { entry: Size, bounds: Span }
+// Targets may overlap. Of those before this one in the list, only the first `outer` can end later.
+type Padded { entry: Size, bounds: Span, outer: Size = 0 }
 
 fn Filter.fill(edit self, entries: [Entry]) {
   claim @is_for(entries)
@@ -22,7 +21,7 @@ fn Filter.fill(edit self, entries: [Entry]) {
   @spans.clear()
   @padded.clear()
   for at, entry in entries {
-    invariant @lists(entries, at)
+    invariant @lists(entries, at) and every target in @padded { target.outer == 0 }
 
     if not entry.may_step { continue }
     if entry.tracker.padded_target() is some(bounds) {
@@ -36,7 +35,17 @@ fn Filter.fill(edit self, entries: [Entry]) {
   merge(edit @spans)
   @padded.sort_by(target => target.bounds.first)
   for at in 1..@padded.size {
-    @padded[at].bounds.last = max(@padded[at].bounds.last, @padded[at - 1].bounds.last)
+    invariant @lists(entries, entries.size) and are_nested(@padded, at)
+
+    last = @padded[at].bounds.last
+    var outer: Size = at
+    while outer > 0 and @padded[outer - 1].bounds.last <= last {
+      invariant outer <= at and every i in outer..at { @padded[i].bounds.last <= last }
+
+      outer = @padded[outer - 1].outer
+    }
+
+    @padded[at].outer = outer
   }
 }
 
@@ -58,10 +67,21 @@ fn Filter.search(self, written: Span, entries: [Entry]) -> Bool {
   }
 
   if any_overlaps(@spans, written) { return true }
-  from = @padded.partition_point(target => target.bounds.last < written.first)
-  for target in @padded[from..] {
-    if target.bounds.first > written.last { break }
-    if entries[target.entry].tracker.part_touched_by(written) is not none { return true }
+
+  var left = @padded.partition_point(target => target.bounds.first <= written.last)
+  while left > 0 {
+    invariant left <= @padded.size and every target in @padded[left..] {
+      not target.bounds.overlaps(written)
+        or not entries[target.entry].tracker.target_needs_any_of(written)
+    }
+
+    target = @padded[left - 1]
+    if target.bounds.last < written.first {
+      left = target.outer
+    } else {
+      if entries[target.entry].tracker.part_touched_by(written) is not none { return true }
+      left -= 1
+    }
   }
 
   false
@@ -69,10 +89,15 @@ fn Filter.search(self, written: Span, entries: [Entry]) -> Bool {
 
 // Whether it leads to just the bytes that the paths which may step depend on.
 spec fn Filter.is_for(self, entries: [Entry]) -> Bool {
-  is_merged(@spans) and @lists(entries, entries.size) and every j in 0..@padded.size {
-    every i in 0..j {
-      @padded[i].bounds.first <= @padded[j].bounds.first
-        and @padded[i].bounds.last <= @padded[j].bounds.last
+  is_merged(@spans) and @lists(entries, entries.size) and are_nested(@padded, @padded.size)
+}
+
+// Whether the targets are in order, and the first `count` have a right `outer`.
+spec fn are_nested(padded: [Padded], count: Int) -> Bool {
+  every j, target in padded {
+    target.outer <= j and every i in 0..j {
+      padded[i].bounds.first <= target.bounds.first
+        and (j >= count or i < target.outer or padded[i].bounds.last <= target.bounds.last)
     }
   }
 }

@@ -154,3 +154,24 @@ test "however many paths a write suspends, it takes a few times as long as if th
     expect reports.any(report => report.contains("no longer watched"))
   })
 }
+
+test "a write to an array's padding isn't slowed by the padded records that are watched inside it" {
+  var debugger = Debugger()
+  debugger.symbols.add_record("Pair", 4, [
+    Field { name: "left", offset: 0, type: :unsigned(1) },
+    Field { name: "right", offset: 2, type: :unsigned(1) },
+  ])
+
+  debugger.machine.simulator = Simulator(debugger.machine.simulator.limits, 0, 4 * path_count)
+  debugger.symbols.add_variable("pairs", 0, :array(:record("Pair"), path_count))
+  _ = debugger.watch("pairs", may_step: true)
+  _ = debugger.watch("pairs[0]", may_step: true)
+  limit = 3 * time_for(debugger, (edit own) => { own.write_padding() })
+
+  for at in 1..path_count { _ = debugger.watch("pairs[{at}]", may_step: true) }
+  _ = after(debugger, limit, (edit own) => { own.write_padding() })
+}
+
+fn Debugger.write_padding(edit self) {
+  for round in 0..10 * path_count { expect @write(u64(round % path_count * 4 + 1), [1]).1 == [] }
+}
