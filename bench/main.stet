@@ -78,8 +78,25 @@ fn time_large_target(limits: Limits, may_step: Bool = false) {
   time("padding", 200_000, round => rig.write(buffer + u64(8 * round + 2), [1]))
   time("the same value", 200_000, round => rig.write(buffer + u64(8 * round), [0]))
   time("a new value", 20, round => rig.write(buffer + u64(8 * round), [1]))
-  time("a redirected pointer", 20, round => rig.write(base, job_at(0, round).le_bytes()))
-  time("setting aside", 20, round => rig.set_aside(round))
+  moves = if may_step { 200_000 } else { 20 }
+  time("a redirected pointer", moves, round => rig.write(base, job_at(0, round).le_bytes()))
+  time("setting aside", moves, round => rig.set_aside(round))
+}
+
+// Points 2,000 plain paths at a table with some wild pointers in it. Three of those fit.
+fn time_suspending(wild_count: Size) {
+  var rig = Rig(Limits { slots: 4, max_size: 1 << 31 }, 0, may_step: false)
+  rig.symbols.add_variable("table", 0x100, :pointer(:pointer(:record("Job"))))
+  for at in 0..2000 {
+    _ = rig.watcher.watch(edit rig.machine, rig.symbols, "table[{at}]->status")
+  }
+
+  _ = rig.watcher.watch(edit rig.machine, rig.symbols, "buffer")
+  for at in 0..wild_count {
+    _ = rig.machine.write(base + u64(8 * at), u64((at + 1) << 32).le_bytes())
+  }
+
+  time("{wild_count} wild pointers", 1, _ => rig.write(0x100, base.le_bytes()))
 }
 
 fn main() {
@@ -94,4 +111,7 @@ fn main() {
   time_writes(small, 2000, 2000, may_step: true)
   time_writes(large, 2000, 2000, may_step: true)
   time_large_target(small, may_step: true)
+
+  Console.print("2000 paths behind one pointer, beside an array of {buffer_items} padded records")
+  for wild_count in [3, 4, 2000] { time_suspending(Size(wild_count)) }
 }
