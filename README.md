@@ -108,20 +108,24 @@ These are from bench/main.stet, on one core, and include the simulated write.
 
 | A write to | 2 paths on 4 watches | 32 on 16 | 2,000 on 16 | 3 that may step, on 4 | 2,000 that may step, on 16 |
 |-|-:|-:|-:|-:|-:|
-| a neighbor | 7 ns | 8 ns | 17 ns | 7 ns | 18 ns |
-| a watched field | 50 ns | 90 ns | 4 µs | 50 ns | 4 µs |
-| a pointer along a path | 220 ns | 3 µs | 190 µs | 400 ns | 330 µs |
+| a neighbor | 5 ns | 7 ns | 15 ns | 7 ns | 18 ns |
+| a watched field | 40 ns | 80 ns | 4 µs | 45 ns | 4 µs |
+| a pointer along a path | 180 ns | 2.5 µs | 160 µs | 350 ns | 250 µs |
 
-`set_aside` takes about as long as a write to a pointer along a path, or less.
+`set_aside` takes about as long as a write to a pointer along a path, or less. A write that suspends
+paths takes up to about twice as long as one where they fit. With 2,000 paths behind one pointer and an
+8 MiB padded array on the watches, that's about 20 ms, whether it suspends one or nearly all.
 
 A path holds twice its target's size in memory, and a report copies both values. Padding adds to that,
-the more so the finer it is and the more watches there are. An 8 MiB array of padded 8-byte records
-takes about 60 MiB on 16 watches, and 290 MiB on 32. With 2-byte records, it's 160 MiB and 1 GiB. With
-the first of those being watched, a report takes 1.5 ms and a move about 20 ms.
+the more so the finer it is and the more watches there are. The figures below are peaks, over watching
+an array, moving it and reporting a change. An 8 MiB array of padded 8-byte records takes about 80 MiB on
+16 watches, and 500 MiB on 32. With 2-byte records, it's 230 MiB and 1 GiB. While the first of those is
+on 16 watches, a report takes 1 ms, and a move of any path 10 to 20 ms.
 
-Padding costs a stepped path too, on any machine. A stepped 64 MiB array of padded 8-byte records takes
-about 700 MiB, and adds 0.25 s to each move of any path. With 2-byte records, it's 2.2 GiB and 0.85 s.
-Without padding, it adds nothing to another path's move.
+A stepped path's padding adds nothing to the moves of other paths, which take about 200 ns beside that
+array. It still costs memory, and time when the path itself moves. A stepped 64 MiB array of padded
+8-byte records takes about 400 MiB, and 35 ms to move. With 2-byte records, it's 1.2 GiB and 0.1 s, or
+2.2 GiB and 0.3 s if a watch can only be one byte. Without padding, it's 200 MiB and 6 ms.
 
 ## What's proved and what's tested
 **Proved,** for every path, memory and set of limits:
@@ -142,8 +146,8 @@ Without padding, it adds nothing to another path's move.
   would cover it along with the plain and older paths that are on the watches. `needs_stepping` is true
   just when some path is stepped. A write or a refresh gives one notice for each path that it takes off
   the watches or puts back. The notice says which happened, and there are no others.
-- **The watcher never sets more watches than you've left it,** and gives up any extra ones of its own
-  before `set_aside` returns. Only that call changes the number, and the rules above are about the
+- **The watcher never sets more watches than you've left it,** and when `set_aside` succeeds, the
+  machine has no more than that. Only that call changes the number, and the rules above are about the
   watches that are left. It keeps every path's id, age and value, and neither suspends nor resumes one.
   It fails only if the machine hasn't that many watches, or no choice of those left would cover the
   active plain paths.
@@ -180,11 +184,13 @@ told, are said plainly in src/trail.stet, src/sight.stet and src/watcher_terms.s
 
 **Only tested:** That the watches take the fewest bytes and none for a stepped path, that the older of
 two moved plain paths gets room first, the numbers in a `NoRoom` or a notice, that a write to nothing
-that a path depends on reads no memory, that `set_aside` reads none, and how reports print.
+that a path depends on reads no memory, that `set_aside` reads none, that the watches are only set again when
+they differ, and how reports print. tests/stalls.tests counts the work of moves beside a stepped array,
+and of writes that suspend paths.
 tests/model.tests runs random writes, mappings and refreshes beside a plain model that works out every
 path after every step and tries every cover, with and without stepping and watches set aside, and with
-16-, 32- and 64-bit pointers in both byte orders. Its machine fails the test if it's asked for anything
-that `Machine` rules out.
+16-, 32- and 64-bit pointers in both byte orders. Its machine may start with watches set, and fails the
+test if it's asked for anything that `Machine` rules out.
 
 A program that imports this package proves some of the claims again for its own machine, which takes
 about half a minute the first time.
