@@ -194,6 +194,7 @@ pub fn Watcher.watch(
   claim (fails BadPath(_)) == (parse(symbols, text) fails _)
   claim if succeeds { @adds_path(old self, result, text, may_step) }
   claim if succeeds { @sharing.takes_over(old @sharing, machine, @watches) }
+  claim if is_modeled(machine) and (old self).is_current(memory) { @is_current(memory) }
 
   // The new path is the one that was asked for, and it's refused only if it's too large, or is
   // plain and can't be covered along with the other plain ones.
