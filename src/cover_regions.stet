@@ -82,10 +82,7 @@ pub fn Taken.of(spans: [Span], size: WatchSize) -> Taken {
   claim result.is_around(spans, size) and result.count() == fewest_watches(spans, size)
 
   var taken = Taken { numbers: Set() }
-  prove every at: u64 { not taken.has(at) }
-  regions = Regions.of(spans, size)
-  taken.add(regions)
-  prove every at: u64 { taken.has(at) == regions.has(at) }
+  taken.add(Regions.of(spans, size))
   proof counts_touched(taken, spans, size)
   taken
 }
@@ -94,25 +91,18 @@ pub fn Taken.add(edit self, regions: Regions) {
   claim never panics
   claim every at: u64 { @has(at) == ((old self).has(at) or regions.has(at)) }
 
-  spec var done: i128 = 0
   for place, run in regions.runs {
-    invariant done == regions.end_of(place)
     invariant every at: u64 {
-      @has(at) == ((old self).has(at) or (regions.has(at) and at < done))
+      @has(at) == ((old self).has(at) or (regions.has(at) and at < regions.end_of(place)))
     }
 
-    proof has_run(regions, place)
     for number in run.first..=run.last {
       invariant every at: u64 {
         @has(at) == ((old self).has(at) or (regions.has(at) and at < number))
       }
 
-      spec before = self
       @numbers.add(number)
-      prove every at: u64 { @has(at) == (before.has(at) or at == number) }
     }
-
-    spec done = run.last + 1
   }
 }
 
@@ -132,7 +122,6 @@ pub fn Taken.count_with(self, more: Regions) -> i128 {
     invariant count == @count_below(more, more.end_of(place))
 
     proof has_run(more, place)
-    proof counts_gap(self, more, more.end_of(place), run.first)
     for number in run.first..=run.last {
       invariant count == @count_below(more, number)
 

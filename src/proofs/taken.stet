@@ -69,7 +69,6 @@ proof fn counts_every_region(spans: [Span], size: WatchSize) {
   end = region(u64.max_value(), size) + 1
   prove every gap in end..1 << 64 { not is_touched(spans, size, gap) }
   prove touched_between(spans, size, end, 1 << 64) == 0
-  counts_add_up(spans, size, 0, end, 1 << 64)
 }
 
 proof fn counts_touched(taken: Taken, spans: [Span], size: WatchSize) {
@@ -86,8 +85,6 @@ pub proof fn regions_take_watches(taken: Taken, more: Regions, watches: [Watch],
 
   either = range_list(0, 1 << 64).filter(at => taken.has(at) or (more.has(at) and at < 1 << 64))
   watched = watches.map(watch => region(watch.address, size))
-  prove every at in either { has_watch_in(watches, size, at) }
-  prove every at in either { watched.has(at) }
   pigeonhole(either, at => at, watched)
 }
 
