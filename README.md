@@ -108,7 +108,7 @@ These are from bench/main.stet, on one core, and include the simulated write.
 
 | A write to | 2 paths on 4 watches | 32 on 16 | 2,000 on 16 | 3 that may step, on 4 | 2,000 that may step, on 16 |
 |-|-:|-:|-:|-:|-:|
-| a neighbor | 5 ns | 7 ns | 15 ns | 7 ns | 18 ns |
+| a neighbor | 8 ns | 11 ns | 20 ns | 9 ns | 21 ns |
 | a watched field | 40 ns | 80 ns | 4 µs | 45 ns | 4 µs |
 | a pointer along a path | 180 ns | 2.5 µs | 160 µs | 350 ns | 250 µs |
 

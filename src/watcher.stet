@@ -2,7 +2,6 @@
 
 part watcher_filter, watcher_sharing, watcher_terms, proofs/reports, proofs/sharing
 
-import hint
 import ./cover { Limits, Planner, Watch, fewest_watches, is_allowed, is_cover, is_watched }
 import ./cover { Regions, Taken, WatchSize, are_no_larger, none_takes_fewer, regions_are_enough }
 import ./cover { regions_take_watches }

@@ -53,15 +53,6 @@ fn Filter.is_touched_by(self, written: Span, entries: [Entry]) -> Bool {
   proved require @is_for(entries)
   claim result == any entry in entries { entry.may_step and entry.tracker.needs_any_of(written) }
 
-  not (@spans.is_empty() and @padded.is_empty()) and @search(written, entries)
-}
-
-fn Filter.search(self, written: Span, entries: [Entry]) -> Bool {
-  proved require @is_for(entries)
-  claim result == any entry in entries { entry.may_step and entry.tracker.needs_any_of(written) }
-
-  // This keeps `after_write` small enough to be inlined where it's called.
-  hint.no_inline()
   prove every span in @spans {
     if span.overlaps(written) { covers(@spans, max(span.first, written.first)) }
   }
