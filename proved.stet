@@ -4,9 +4,10 @@
 import ./src/cover { Limits, is_watched }
 import ./src/machine { Machine, is_modeled, memory_of, watches_of }
 import ./src/memory { Memory }
+import ./src/messages { PathId, Report }
 import ./src/simulator { Simulator, Unmapped }
 import ./src/symbols { Symbols }
-import ./src/watcher { PathId, Report, Watcher, untrapped_write_changes_nothing }
+import ./src/watcher { Watcher, untrapped_write_changes_nothing }
 
 // Whether the machine has the watcher's watches, and the watcher knows what's in `memory`.
 spec fn is_in_step(watcher: Watcher, machine: any Machine, memory: Memory) -> Bool {

@@ -9,6 +9,7 @@ pub module
 
 import ./src/cover
 import ./src/machine
+import ./src/messages
 import ./src/path
 import ./src/route
 import ./src/simulator
@@ -45,15 +46,15 @@ pub type Unmapped = simulator.Unmapped
 
 // Watching it.
 pub type Watcher = watcher.Watcher
-pub type PathId = watcher.PathId
+pub type PathId = messages.PathId
 pub type BadPath = path.BadPath
-pub type NoRoom = watcher.NoRoom
-pub type TooLarge = watcher.TooLarge
-pub type TooMany = watcher.TooMany
-pub type UnknownPath = watcher.UnknownPath
-pub type Report = watcher.Report
-pub type Change = watcher.Change
-pub type Suspension = watcher.Suspension
-pub type Notice = watcher.Notice
+pub type NoRoom = messages.NoRoom
+pub type TooLarge = messages.TooLarge
+pub type TooMany = messages.TooMany
+pub type UnknownPath = messages.UnknownPath
+pub type Report = messages.Report
+pub type Change = messages.Change
+pub type Suspension = messages.Suspension
+pub type Notice = messages.Notice
 pub type Value = value.Value
 pub type Missing = route.Missing
