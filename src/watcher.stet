@@ -1,6 +1,7 @@
 // Shares a machine's few watches among the paths that a user has asked for.
 
-part watcher_filter, watcher_sharing, watcher_terms, proofs/reports, proofs/sharing
+part watcher_catch_up, watcher_entry, watcher_filter, watcher_sharing, watcher_terms
+part proofs/reports, proofs/sharing
 
 import ./cover { Limits, Planner, Watch, fewest_watches, is_allowed, is_cover, is_watched }
 import ./cover { Regions, Taken, WatchSize, are_no_larger, none_takes_fewer, regions_are_enough }
@@ -15,23 +16,6 @@ import ./spans { Span, any_overlaps, covers, is_merged, merge }
 import ./symbols { Symbols }
 import ./tracker { Tracker }
 import ./value { Value }
-
-// Only a plain path is ever `moved`, and only during a call, until it's been found room or
-// suspended.
-type State = active | moved | suspended
-
-type Entry {
-  id: PathId,
-  text: Text,
-  tracker: Tracker,
-  state: State,
-  may_step: Bool,
-  // Where the path's bytes lie, if it may step. It's offered room whenever any path moves, so these
-  // are kept until it moves itself. The box keeps entries small, and so quick to go through.
-  regions: Box<Regions>,
-}
-
-fn Entry.is_active_plain(self) -> Bool { @state == :active and not @may_step }
 
 // A watcher belongs to one machine, and takes as its own all the watches that aren't set aside. It
 // replaces any that the machine has when `watch` or `set_aside` first succeeds.
@@ -397,25 +381,6 @@ pub fn Watcher.after_write(
   @catch_up(edit machine, written)
 }
 
-// While no path is stepped, a write that doesn't trap leaves nothing to report.
-pub proof fn untrapped_write_changes_nothing(
-  watcher: Watcher,
-  before: Memory,
-  after: Memory,
-  from: Int,
-  to: Int,
-) {
-  require not watcher.needs_stepping()
-  require watcher.is_current(before) and before.is_written_in(after, from, to)
-  require every address: u64 {
-    if from <= address < to { not is_watched(watcher.watches, address) }
-  }
-
-  claim watcher.has_caught_up(watcher, before, after, [])
-
-  write_beside_changes_nothing(watcher, before, after, from, to)
-}
-
 // Like `after_write`, but takes it that any byte may have changed. Call this after a trap whose
 // address or size you don't know, and after memory is mapped, unmapped or changed without a trap.
 pub fn Watcher.refresh(edit self, edit machine: any Machine) -> List<Report> {
@@ -431,152 +396,6 @@ pub fn Watcher.refresh(edit self, edit machine: any Machine) -> List<Report> {
   }
 
   @catch_up(edit machine, Span { first: 0, last: u64.max_value() })
-}
-
-fn Watcher.catch_up(edit self, edit machine: any Machine, written: Span) -> List<Report> {
-  spec after = memory_of(old machine)
-
-  claim keeps_machine(old machine, old @watches, machine, @watches)
-  claim every before: Memory {
-    if is_modeled(old machine) and (old self).is_current(before) and every entry in old @entries {
-      entry.state != :active or entry.tracker.may_be_write(written, before, after)
-    } {
-      @has_caught_up(old self, before, after, result)
-    }
-  }
-
-  claim if (old @entries).is_empty() {
-    identical(self, old self) and identical(machine, old machine)
-  }
-
-  spec earlier = @entries
-  var reports = List<Report>()
-  if not update_entries(edit @entries, machine, written, @planner.limits.max_size, edit reports) {
-    proof stays_right(@sharing, @entries, earlier, @needs, @watches, @planner.limits)
-    return reports
-  }
-
-  make_room(edit @entries, edit @needs, @planner.limits, proof_only(@watches), edit reports)
-  notices = @sharing.update(edit machine, edit @planner, @entries, @needs, edit @watches)
-  reports.append(notices)
-  reports
-}
-
-// Reports each active path that a write has changed, and marks the plain ones that have moved.
-// Returns whether any path has moved.
-fn update_entries(
-  edit entries: List<Entry>,
-  machine: any Machine,
-  written: Span,
-  max_size: WatchSize,
-  edit reports: List<Report>,
-) -> Bool {
-  proved require reports.is_empty() and is_in_order(entries) and have_regions(entries, max_size)
-  claim have_regions(entries, max_size)
-  claim are_updated(entries, old entries, entries.size, written, machine)
-  claim are_changes(reports, entries, old entries, entries.size)
-  claim result == any at, entry in entries { entry.has_moved_since((old entries)[at]) }
-
-  var has_any_moved = false
-  for at, edit entry in entries {
-    invariant are_updated(entries, old entries, at, written, machine)
-    invariant have_regions(entries, max_size)
-    invariant are_changes(reports, entries, old entries, at)  // The rest have yet to be reported.
-
-    if entry.state != :active { continue }
-    update = entry.tracker.after_write(machine, written) else continue
-    if update.has_moved {
-      has_any_moved = true
-      if entry.may_step {
-        entry.regions = Box.of(regions_of(entry.tracker, max_size))
-      } else {
-        entry.state = :moved
-      }
-    }
-
-    if take update.change is some((before, after)) {
-      reports.push(:changed(Change { id: entry.id, path: entry.text, before, after }))
-    }
-  }
-
-  has_any_moved
-}
-
-// Makes each plain path that has moved active again, or else suspends it. `_watches` are those from
-// before the write, which show the prover that the other paths fit.
-fn make_room(
-  edit entries: List<Entry>,
-  edit needs: List<Span>,
-  limits: Limits,
-  _watches: ProofOnly<List<Watch>>,
-  edit reports: List<Report>,
-) {
-  proved require is_allowed(_watches, limits) and every address: u64 {
-    if is_needed(entries, address) { is_watched(_watches, address) }
-  }
-
-  proved require is_in_order(entries) and are_active_if_may_step(entries)
-  proved require are_in_order(reports) and every report in reports { report is :changed(_) }
-  claim adds_suspensions(reports, old reports, entries, old entries, entries.size, needs, limits)
-  claim is_merged(needs) and are_needs_of(needs, entries)
-  claim fewest_watches(needs, limits.max_size) <= limits.slots
-  claim entries.size == old entries.size
-  claim every at, entry in entries { entry.is_settled_from((old entries)[at]) }
-
-  gather(entries, edit needs, entry => not entry.may_step and entry.state != :suspended)
-  if fewest_watches(needs, limits.max_size) <= limits.slots {
-    for edit entry in entries {
-      if entry.state == :moved { entry.state = :active }
-    }
-
-    return
-  }
-
-  // The paths that stayed where they were fitted before, so they still do.
-  gather(entries, edit needs, entry => entry.is_active_plain())
-  proof none_takes_fewer(needs, limits, _watches)
-  var taken = Taken.of(needs, limits.max_size)
-  for at, edit entry in entries {
-    invariant adds_suspensions(reports, old reports, entries, old entries, at, needs, limits)
-    invariant taken.is_around(needs, limits.max_size) and taken.count() <= limits.slots
-
-    if entry.state != :moved { continue }
-    take_room(edit taken, regions_of(entry.tracker, limits.max_size), limits) catch reason {
-      entry.state = :suspended
-      reports.push(:suspended(Suspension { id: entry.id, path: entry.text, reason }))
-      continue
-    }
-
-    entry.tracker.add_needs(edit needs)
-    entry.state = :active
-  }
-
-  merge(edit needs)
-  proof regions_are_enough(taken, needs, limits.max_size)
-}
-
-fn gather(entries: [Entry], edit needs: List<Span>, is_wanted: fn(Entry) -> Bool) {
-  claim is_merged(needs)
-  claim every address: u64 {
-    covers(needs, address)
-      == any entry in entries { is_wanted(entry) and entry.tracker.needs(address) }
-  }
-
-  needs.clear()
-  for entry in entries {
-    if is_wanted(entry) { entry.tracker.add_needs(edit needs) }
-  }
-
-  merge(edit needs)
-}
-
-fn regions_of(tracker: Tracker, max_size: WatchSize) -> Regions {
-  claim never panics
-  claim are_regions_of(result, tracker, max_size)
-
-  var needs = List<Span>()
-  tracker.add_needs(edit needs)
-  Regions.of(needs, max_size)
 }
 
 // Adds a path's regions to those that are taken, if the machine has a watch for each.

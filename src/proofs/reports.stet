@@ -1,4 +1,4 @@
-// The stages by which a watcher catches up with a write.
+// Why a watcher reports just what it should after a write, whether or not it has to catch up.
 
 part of watcher
 
@@ -126,4 +126,23 @@ proof fn write_beside_changes_nothing(
   } by {
     only_needs_matter(entry.tracker.subject, before, after, from, to)
   }
+}
+
+// While no path is stepped, a write that doesn't trap leaves nothing to report.
+pub proof fn untrapped_write_changes_nothing(
+  watcher: Watcher,
+  before: Memory,
+  after: Memory,
+  from: Int,
+  to: Int,
+) {
+  require not watcher.needs_stepping()
+  require watcher.is_current(before) and before.is_written_in(after, from, to)
+  require every address: u64 {
+    if from <= address < to { not is_watched(watcher.watches, address) }
+  }
+
+  claim watcher.has_caught_up(watcher, before, after, [])
+
+  write_beside_changes_nothing(watcher, before, after, from, to)
 }

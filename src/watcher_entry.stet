@@ -1,0 +1,44 @@
+// What a watcher keeps for each path.
+
+part of watcher
+
+// Only a plain path is ever `moved`, and only during a call, until it's been found room or
+// suspended.
+type State = active | moved | suspended
+
+type Entry {
+  id: PathId,
+  text: Text,
+  tracker: Tracker,
+  state: State,
+  may_step: Bool,
+  // Where the path's bytes lie, if it may step. It's offered room whenever any path moves, so these
+  // are kept until it moves itself. The box keeps entries small, and so quick to go through.
+  regions: Box<Regions>,
+}
+
+fn Entry.is_active_plain(self) -> Bool { @state == :active and not @may_step }
+
+fn gather(entries: [Entry], edit needs: List<Span>, is_wanted: fn(Entry) -> Bool) {
+  claim is_merged(needs)
+  claim every address: u64 {
+    covers(needs, address)
+      == any entry in entries { is_wanted(entry) and entry.tracker.needs(address) }
+  }
+
+  needs.clear()
+  for entry in entries {
+    if is_wanted(entry) { entry.tracker.add_needs(edit needs) }
+  }
+
+  merge(edit needs)
+}
+
+fn regions_of(tracker: Tracker, max_size: WatchSize) -> Regions {
+  claim never panics
+  claim are_regions_of(result, tracker, max_size)
+
+  var needs = List<Span>()
+  tracker.add_needs(edit needs)
+  Regions.of(needs, max_size)
+}
