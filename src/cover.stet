@@ -6,9 +6,9 @@
 // nothing can open the way to others that save a lot. So each block gets a table of its least cost
 // for each number of splits, which is worked out from the tables of its halves.
 
-part cover_regions, proofs/regions, proofs/taken, proofs/tree
+part proofs/regions, proofs/tree
 
-import ./spans { Span, any_overlaps, covers, is_merged, merge }
+import ./spans { Span, covers, is_merged }
 
 pub type WatchSize = u64 where it.is_power_of_two()
 
@@ -37,6 +37,10 @@ pub spec fn is_watched(watches: [Watch], address: u64) -> Bool {
 pub spec fn is_allowed(watches: [Watch], limits: Limits) -> Bool {
   watches.size <= limits.slots
     and every watch in watches { limits.min_size <= watch.size <= limits.max_size }
+}
+
+pub spec fn are_no_larger(watches: [Watch], size: WatchSize) -> Bool {
+  every watch in watches { watch.size <= size }
 }
 
 pub spec fn is_cover(watches: [Watch], spans: [Span]) -> Bool {

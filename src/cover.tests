@@ -1,5 +1,6 @@
 import random
 import ./plain_cover { plain_best }
+import ./spans { merge }
 
 const top = u64.max_value()
 
@@ -28,17 +29,6 @@ test "all of memory can be covered" {
   expect planned(limits, [(0, top)]) == "0x0+{u64(1) << 63} 0x8000000000000000+{u64(1) << 63}"
   expect planned(limits, [(0, 0), (top, top)]) == "0x0+1 0xffffffffffffffff+1"
   expect fewest_watches([Span { first: 0, last: top }], 1) == i128(top) + 1
-}
-
-test "regions are counted once each, up to the top of memory" {
-  parts: List<(u64, u64)> = [(top, top), (1, 2), (5, 5), (15, 16), (0, 0)]
-  regions = Regions.of(parts.map(((first, last)) => Span { first, last }), 8)
-  expect regions.runs == [Span { first: 0, last: 2 }, Span { first: top >> 3, last: top >> 3 }]
-  expect regions.count == 4
-
-  taken = Taken.of([Span { first: top - 1, last: top }], 1)
-  expect taken.count_with(Regions.of([Span { first: 0, last: top }], 1)) == i128(top) + 1
-  expect taken.count_with(Regions.of([Span { first: top, last: top }], 1)) == 2
 }
 
 // Plans for the bytes at `base + needed[i]`, and compares that with the plain version.

@@ -4,13 +4,13 @@ part watcher_catch_up, watcher_entry, watcher_filter, watcher_sharing, watcher_t
 part proofs/reports, proofs/sharing
 
 import ./cover { Limits, Planner, Watch, fewest_watches, is_allowed, is_cover, is_watched }
-import ./cover { Regions, Taken, WatchSize, are_no_larger, none_takes_fewer, regions_are_enough }
-import ./cover { regions_take_watches }
+import ./cover { WatchSize, are_no_larger, none_takes_fewer }
 import ./machine { Machine, is_modeled, memory_of, watches_of }
 import ./memory { Memory }
 import ./messages { Change, NoRoom, Notice, PathId, Report, Suspension, TooLarge, TooMany }
 import ./messages { UnknownPath }
 import ./path { BadPath, parse }
+import ./room { Regions, Taken, check_data_size, check_spans, regions_are_enough, spans_fit }
 import ./sight { Reading, Sight, Subject, is_change, only_needs_matter }
 import ./spans { Span, any_overlaps, covers, is_merged, merge }
 import ./symbols { Symbols }
@@ -141,13 +141,13 @@ pub fn Watcher.watch(
   // A value that could never be covered or kept is refused before any memory is set aside for it.
   limits = @planner.limits
   least_data = symbols.least_data(path.type) catch _ { panic(undescribed) }
-  if not may_step { refuse_excess(least_data, limits) }
+  if not may_step { check_data_size(least_data, limits) }
   size = symbols.size_of(path.type) catch _ { panic(undescribed) }
   if size > @max_target_size { fail TooLarge { size, limit: @max_target_size } }
 
   // A union may have more data than that quick count found.
   mask = symbols.mask(path.type) catch _ { panic(undescribed) }
-  if not may_step { refuse_excess(mask.count(bits => bits != 0), limits) }
+  if not may_step { check_data_size(mask.count(bits => bits != 0), limits) }
 
   tracker = Tracker(machine, symbols.architecture, path, mask)
   proof none_takes_fewer(@needs, limits, @watches)
@@ -158,14 +158,6 @@ pub fn Watcher.watch(
   @entries.push(Entry { id: @last_id, text, tracker, state: :active, may_step, regions })
   _ = @sharing.update(edit machine, edit @planner, @entries, @needs, edit @watches)
   @last_id
-}
-
-// Fails if all of the watches together couldn't cover this many bytes.
-fn refuse_excess(data_size: Size, limits: Limits) fails NoRoom {
-  claim fails == (data_size > limits.slots * limits.max_size)
-
-  needed = u64(data_size).ceil_div(limits.max_size)
-  if needed > limits.slots { fail NoRoom { needed, slots: limits.slots } }
 }
 
 // Forgets a path, and frees the watches that only it needed. Returns false if there's no such path.
@@ -272,14 +264,7 @@ pub fn Watcher.set_aside(edit self, edit machine: any Machine, count: Size) fail
   if count > total { fail TooMany { count, total } }
 
   limits = Limits { ..@machine_limits, slots: total - count }
-  needed = fewest_watches(@needs, limits.max_size)
-  prove every others: List<Watch> {
-    if is_allowed(others, @machine_limits) and is_cover(others, @needs) { needed <= others.size }
-  } by {
-    none_takes_fewer(@needs, @machine_limits, others)
-  }
-
-  if needed > limits.slots { fail NoRoom { needed, slots: limits.slots } }
+  check_spans(@needs, limits)
 
   @aside = count
   @planner = Planner(limits)
@@ -396,62 +381,4 @@ pub fn Watcher.refresh(edit self, edit machine: any Machine) -> List<Report> {
   }
 
   @catch_up(edit machine, Span { first: 0, last: u64.max_value() })
-}
-
-// Adds a path's regions to those that are taken, if the machine has a watch for each.
-fn take_room(edit taken: Taken, wanted: Regions, limits: Limits) fails NoRoom {
-  spec size = limits.max_size
-
-  claim never panics
-  claim every at: u64 {
-    taken.has(at) == ((old taken).has(at) or (succeeds and wanted.has(at)))
-  }
-
-  claim if succeeds { taken.count() <= limits.slots } else { identical(taken, old taken) }
-  claim if fails {
-    every watches: List<Watch> {
-      if taken.is_watched_by(watches, size) and wanted.are_watched_by(watches, size) {
-        watches.size > limits.slots
-      }
-    }
-  }
-
-  needed = taken.count_with(wanted)
-  prove every watches: List<Watch> {
-    if taken.is_watched_by(watches, size) and wanted.are_watched_by(watches, size) {
-      needed <= watches.size
-    }
-  } by {
-    regions_take_watches(taken, wanted, watches, size)
-  }
-
-  if needed > limits.slots { fail NoRoom { needed, slots: limits.slots } }
-  taken.add(wanted)
-}
-
-// Returns `needs` with those of one more path, if the machine can cover them all.
-fn needs_with(needs: [Span], tracker: Tracker, limits: Limits) -> List<Span> fails NoRoom {
-  claim never panics
-  claim if succeeds {
-    is_merged(result)
-      and fewest_watches(result, limits.max_size) <= limits.slots
-      and every address: u64 {
-        covers(result, address) == (covers(needs, address) or tracker.needs(address))
-      }
-  }
-
-  claim if fails { has_no_room(needs, tracker.subject, tracker.sight(), limits) }
-
-  var all = copy needs
-  tracker.add_needs(edit all)
-  merge(edit all)
-  needed = fewest_watches(all, limits.max_size)
-  prove every watches: List<Watch> {
-    if is_allowed(watches, limits) and is_cover(watches, all) { needed <= watches.size }
-  } by {
-    none_takes_fewer(all, limits, watches)
-  }
-
-  if needed > limits.slots { fail NoRoom { needed, slots: limits.slots } }
-  all
 }

@@ -94,7 +94,7 @@ fn make_room(
   claim every at, entry in entries { entry.is_settled_from((old entries)[at]) }
 
   gather(entries, edit needs, entry => not entry.may_step and entry.state != :suspended)
-  if fewest_watches(needs, limits.max_size) <= limits.slots {
+  if spans_fit(needs, limits) {
     for edit entry in entries {
       if entry.state == :moved { entry.state = :active }
     }
@@ -102,7 +102,8 @@ fn make_room(
     return
   }
 
-  // The paths that stayed where they were fitted before, so they still do.
+  // The paths that stayed where they were fitted before, so they still do. The others are offered
+  // room in turn, from the oldest on.
   gather(entries, edit needs, entry => entry.is_active_plain())
   proof none_takes_fewer(needs, limits, _watches)
   var taken = Taken.of(needs, limits.max_size)
@@ -111,7 +112,7 @@ fn make_room(
     invariant taken.is_around(needs, limits.max_size) and taken.count() <= limits.slots
 
     if entry.state != :moved { continue }
-    take_room(edit taken, regions_of(entry.tracker, limits.max_size), limits) catch reason {
+    taken.admit(regions_of(entry.tracker, limits.max_size), limits) catch reason {
       entry.state = :suspended
       reports.push(:suspended(Suspension { id: entry.id, path: entry.text, reason }))
       continue

@@ -113,7 +113,7 @@ fn choose_stepped(
     invariant are_notices(notices) and gives_notices(notices, entries[..at], was_stepped, stepped)
 
     if not entry.may_step { continue }
-    take_room(edit taken, entry.regions, limits) catch reason {
+    taken.admit(entry.regions, limits) catch reason {
       prove has_no_room_left(entries, at, plain_needs, stepped, limits)
       stepped.add(entry.id)
       if not was_stepped.has(entry.id) { notices.push(entry.notice(reason)) }

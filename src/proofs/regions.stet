@@ -4,18 +4,18 @@
 part of cover
 
 // The number of the region that an address is in.
-spec fn region(address: u64, size: WatchSize) -> Int {
+pub spec fn region(address: u64, size: WatchSize) -> Int {
   claim result >= 0
 
   address >> size.trailing_zeros()
 }
 
-spec fn is_touched(spans: [Span], size: WatchSize, at: Int) -> Bool {
+pub spec fn is_touched(spans: [Span], size: WatchSize, at: Int) -> Bool {
   any span in spans { region(span.first, size) <= at <= region(span.last, size) }
 }
 
 // How many of the regions in `from..to` the spans touch.
-spec fn touched_between(spans: [Span], size: WatchSize, from: Int, to: Int) -> Int {
+pub spec fn touched_between(spans: [Span], size: WatchSize, from: Int, to: Int) -> Int {
   range_list(from, to).count(at => is_touched(spans, size, at))
 }
 
@@ -72,8 +72,17 @@ proof fn counts_every_span(spans: [Span], size: WatchSize) {
   prove touched_between(spans, size, done, end) == 0
 }
 
+pub proof fn counts_every_region(spans: [Span], size: WatchSize) {
+  require is_merged(spans)
+  claim fewest_watches(spans, size) == touched_between(spans, size, 0, 1 << 64)
+
+  end = region(u64.max_value(), size) + 1
+  prove every gap in end..1 << 64 { not is_touched(spans, size, gap) }
+  prove touched_between(spans, size, end, 1 << 64) == 0
+}
+
 // The first of a span's addresses that's in a region which it touches.
-spec fn first_in_region(span: Span, size: WatchSize, at: u64) -> u64 {
+pub spec fn first_in_region(span: Span, size: WatchSize, at: u64) -> u64 {
   require region(span.first, size) <= at <= region(span.last, size)
   claim span.has(result) and region(result, size) == at
 
@@ -85,7 +94,7 @@ proof fn watch_is_in_one_region(watch: Watch, size: WatchSize, address: u64) {
   claim region(address, size) == region(watch.address, size)
 }
 
-proof fn touched_is_watched(spans: [Span], size: WatchSize, watches: [Watch], at: Int) {
+pub proof fn touched_is_watched(spans: [Span], size: WatchSize, watches: [Watch], at: Int) {
   require are_no_larger(watches, size), is_cover(watches, spans), is_touched(spans, size, at)
 
   claim any watch in watches { region(watch.address, size) == at }

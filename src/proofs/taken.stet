@@ -1,10 +1,6 @@
 // Why counting the regions that paths lie in tells whether they fit.
 
-part of cover
-
-pub spec fn are_no_larger(watches: [Watch], size: WatchSize) -> Bool {
-  every watch in watches { watch.size <= size }
-}
+part of room
 
 spec fn has_watch_in(watches: [Watch], size: WatchSize, at: Int) -> Bool {
   any watch in watches { region(watch.address, size) == at }
@@ -62,15 +58,6 @@ pub proof fn regions_are_enough(taken: Taken, spans: [Span], size: WatchSize) {
   prove touched_between(spans, size, 0, 1 << 64) <= taken.count()
 }
 
-proof fn counts_every_region(spans: [Span], size: WatchSize) {
-  require is_merged(spans)
-  claim fewest_watches(spans, size) == touched_between(spans, size, 0, 1 << 64)
-
-  end = region(u64.max_value(), size) + 1
-  prove every gap in end..1 << 64 { not is_touched(spans, size, gap) }
-  prove touched_between(spans, size, end, 1 << 64) == 0
-}
-
 proof fn counts_touched(taken: Taken, spans: [Span], size: WatchSize) {
   require is_merged(spans), every at: u64 { taken.has(at) == is_touched(spans, size, at) }
   claim taken.count() == fewest_watches(spans, size)
@@ -79,7 +66,7 @@ proof fn counts_touched(taken: Taken, spans: [Span], size: WatchSize) {
 }
 
 // Each region takes a watch of its own.
-pub proof fn regions_take_watches(taken: Taken, more: Regions, watches: [Watch], size: WatchSize) {
+proof fn regions_take_watches(taken: Taken, more: Regions, watches: [Watch], size: WatchSize) {
   require taken.is_watched_by(watches, size), more.are_watched_by(watches, size)
   claim taken.count_below(more, 1 << 64) <= watches.size
 
@@ -89,7 +76,7 @@ pub proof fn regions_take_watches(taken: Taken, more: Regions, watches: [Watch],
 }
 
 // How many regions there would be with those of `more` that come before `end`.
-pub spec fn Taken.count_below(self, more: Regions, end: Int) -> Int {
+spec fn Taken.count_below(self, more: Regions, end: Int) -> Int {
   range_list(0, 1 << 64).count(at => @has(at) or (more.has(at) and at < end))
 }
 

@@ -1,9 +1,8 @@
-// Tells whether paths fit together, without going through their bytes.
+// Sets of regions, which can be counted without going through the bytes that lie in them.
 
-part of cover
+part of room
 
-// The regions that some bytes lie in. A region is an aligned block of the largest size that a watch
-// can have, so each takes one watch, however much of it is padding.
+// The regions that some bytes lie in. Each takes one watch, however much of it is padding.
 pub type Regions {
   // The regions' numbers.
   runs: List<Span>,
@@ -87,7 +86,7 @@ pub fn Taken.of(spans: [Span], size: WatchSize) -> Taken {
   taken
 }
 
-pub fn Taken.add(edit self, regions: Regions) {
+fn Taken.add(edit self, regions: Regions) {
   claim never panics
   claim every at: u64 { @has(at) == ((old self).has(at) or regions.has(at)) }
 
@@ -107,7 +106,7 @@ pub fn Taken.add(edit self, regions: Regions) {
 }
 
 // How many regions there would be with some more. It only goes through the smaller of the two sets.
-pub fn Taken.count_with(self, more: Regions) -> i128 {
+fn Taken.count_with(self, more: Regions) -> i128 {
   claim never panics
   claim result == @count_below(more, 1 << 64)
 
