@@ -55,6 +55,7 @@ pub fn fewest_watches(spans: [Span], max_size: WatchSize) -> i128 {
   proved require is_merged(spans)
   claim never panics
   claim result == touched_in(spans, max_size, Span { first: 0, last: u64.max_value() })
+  claim result == touched_between(spans, max_size, 0, 1 << 64)
 
   shift = max_size.trailing_zeros()
   var count: i128 = 0
@@ -66,7 +67,8 @@ pub fn fewest_watches(spans: [Span], max_size: WatchSize) -> i128 {
     if at == 0 or spans[at - 1].last >> shift != span.first >> shift { count += 1 }
   }
 
-  proof counts_every_span(spans, max_size)
+  proof counts_to_any_end(spans, max_size, region(u64.max_value(), max_size) + 1)
+  proof counts_to_any_end(spans, max_size, 1 << 64)
   count
 }
 

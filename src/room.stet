@@ -11,7 +11,7 @@
 
 part room_regions, proofs/taken
 
-import ./cover { Limits, Watch, WatchSize, are_no_larger, counts_every_region, fewest_watches }
+import ./cover { Limits, Watch, WatchSize, are_no_larger, fewest_watches }
 import ./cover { first_in_region, is_allowed, is_cover, is_touched, none_takes_fewer, region }
 import ./cover { touched_between, touched_is_watched }
 import ./messages { NoRoom }

@@ -52,7 +52,7 @@ pub fn Regions.of(spans: [Span], size: WatchSize) -> Regions {
   }
 
   merge(edit runs)
-  regions = Regions { count: fewest_watches(runs, 1), runs }
+  regions = Regions { count: count_numbers(runs), runs }
   prove every watches: List<Watch> {
     every at: u64 {
       if are_no_larger(watches, size) and is_cover(watches, spans) and regions.has(at) {
@@ -64,6 +64,14 @@ pub fn Regions.of(spans: [Span], size: WatchSize) -> Regions {
   }
 
   regions
+}
+
+// How many numbers some merged runs hold. Taken as addresses, each would need a one-byte watch of
+// its own, so `fewest_watches` gives that count, and is already proved to.
+fn count_numbers(runs: [Span]) -> i128 {
+  proved require is_merged(runs)
+
+  fewest_watches(runs, 1)
 }
 
 // The regions that paths have been given so far. It's a set, so that adding a few to many is quick.

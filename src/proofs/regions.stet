@@ -60,25 +60,16 @@ proof fn counts_one_span(spans: [Span], size: WatchSize, at: Int) {
   counts_add_up(spans, size, 0, start, end)
 }
 
-proof fn counts_every_span(spans: [Span], size: WatchSize) {
-  require is_merged(spans)
-
+// No region after the last span's is touched, so a count can go on to any later end.
+proof fn counts_to_any_end(spans: [Span], size: WatchSize, end: Int) {
   spec done = regions_to(spans, size, spans.size)
-  spec end = region(u64.max_value(), size) + 1
+
+  require is_merged(spans), done <= end
 
   claim touched_between(spans, size, 0, done) == touched_between(spans, size, 0, end)
 
   prove every gap in done..end { not is_touched(spans, size, gap) }
   prove touched_between(spans, size, done, end) == 0
-}
-
-pub proof fn counts_every_region(spans: [Span], size: WatchSize) {
-  require is_merged(spans)
-  claim fewest_watches(spans, size) == touched_between(spans, size, 0, 1 << 64)
-
-  end = region(u64.max_value(), size) + 1
-  prove every gap in end..1 << 64 { not is_touched(spans, size, gap) }
-  prove touched_between(spans, size, end, 1 << 64) == 0
 }
 
 // The first of a span's addresses that's in a region which it touches.

@@ -54,15 +54,12 @@ pub proof fn regions_are_enough(taken: Taken, spans: [Span], size: WatchSize) {
     }
   }
 
-  counts_every_region(spans, size)
   prove touched_between(spans, size, 0, 1 << 64) <= taken.count()
 }
 
 proof fn counts_touched(taken: Taken, spans: [Span], size: WatchSize) {
   require is_merged(spans), every at: u64 { taken.has(at) == is_touched(spans, size, at) }
   claim taken.count() == fewest_watches(spans, size)
-
-  counts_every_region(spans, size)
 }
 
 // Each region takes a watch of its own.
