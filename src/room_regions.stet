@@ -21,8 +21,6 @@ fn Regions.includes(self, number: u64) -> Bool {
   any_overlaps(@runs, Span { first: number, last: number })
 }
 
-pub fn Regions.new() -> Regions { Regions { runs: [], count: 0 } }
-
 // The spans may be in any order, and may overlap.
 pub fn Regions.of(spans: [Span], size: WatchSize) -> Regions {
   claim never panics

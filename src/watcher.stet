@@ -154,8 +154,8 @@ pub fn Watcher.watch(
   if not may_step { @needs = needs_with(@needs, tracker, limits) }
   @last_address = min(@last_address, symbols.architecture.last_address())
   @last_id += 1
-  regions = Box.of(if may_step { regions_of(tracker, limits.max_size) } else { Regions() })
-  @entries.push(Entry { id: @last_id, text, tracker, state: :active, may_step, regions })
+  kind = if may_step { stepping_kind(tracker, limits.max_size) } else { :plain }
+  @entries.push(Entry { id: @last_id, text, tracker, state: :active, kind })
   _ = @sharing.update(edit machine, edit @planner, @entries, @needs, edit @watches)
   @last_id
 }
@@ -201,7 +201,7 @@ pub fn Watcher.resume(
       @entries[at] == was and (was.id != id or (succeeds and result is none))
     } else if succeeds {
       @entries[at].resumes(was, result)
-        and @entries[at].may_step == may_step
+        and @entries[at].may_step() == may_step
         and (not is_modeled(machine) or @entries[at].tracker.is_current(memory))
     } else {
       subject = was.tracker.subject
@@ -218,14 +218,13 @@ pub fn Watcher.resume(
   update = tracker.reload(machine)
   proof none_takes_fewer(@needs, @planner.limits, @watches)
   if may_step {
-    @entries[at].regions = Box.of(regions_of(tracker, @planner.limits.max_size))
+    @entries[at].kind = stepping_kind(tracker, @planner.limits.max_size)
   } else {
     @needs = needs_with(@needs, tracker, @planner.limits)
   }
 
   @entries[at].tracker = tracker
   @entries[at].state = :active
-  @entries[at].may_step = may_step
   _ = @sharing.update(edit machine, edit @planner, @entries, @needs, edit @watches)
 
   (before, after) = try update.change
@@ -284,7 +283,7 @@ pub fn Watcher.is_stepped(self, id: PathId) -> Bool {
   claim if result {
     any at, entry in @entries {
       entry.id == id
-        and entry.may_step
+        and entry.may_step()
         and has_no_room_left(@entries, at, @needs, @sharing.stepped, @planner.limits)
     }
   }

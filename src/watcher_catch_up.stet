@@ -57,8 +57,8 @@ fn update_entries(
     update = entry.tracker.after_write(machine, written) else continue
     if update.has_moved {
       has_any_moved = true
-      if entry.may_step {
-        entry.regions = Box.of(regions_of(entry.tracker, max_size))
+      if entry.may_step() {
+        entry.kind = stepping_kind(entry.tracker, max_size)
       } else {
         entry.state = :moved
       }
@@ -93,7 +93,7 @@ fn make_room(
   claim entries.size == old entries.size
   claim every at, entry in entries { entry.is_settled_from((old entries)[at]) }
 
-  gather(entries, edit needs, entry => not entry.may_step and entry.state != :suspended)
+  gather(entries, edit needs, entry => not entry.may_step() and entry.state != :suspended)
   if spans_fit(needs, limits) {
     for edit entry in entries {
       if entry.state == :moved { entry.state = :active }

@@ -6,18 +6,15 @@ part of watcher
 // suspended.
 type State = active | moved | suspended
 
-type Entry {
-  id: PathId,
-  text: Text,
-  tracker: Tracker,
-  state: State,
-  may_step: Bool,
-  // Where the path's bytes lie, if it may step. It's offered room whenever any path moves, so these
-  // are kept until it moves itself. The box keeps entries small, and so quick to go through.
-  regions: Box<Regions>,
-}
+// A path that may step is offered room whenever any path moves, so it keeps the regions that its
+// bytes lie in until it moves itself. The box keeps entries small, and so quick to go through.
+type Kind = plain | may_step(Box<Regions>)
 
-fn Entry.is_active_plain(self) -> Bool { @state == :active and not @may_step }
+type Entry { id: PathId, text: Text, tracker: Tracker, state: State, kind: Kind }
+
+fn Entry.may_step(self) -> Bool { @kind is :may_step(_) }
+
+fn Entry.is_active_plain(self) -> Bool { @state == :active and not @may_step() }
 
 fn gather(entries: [Entry], edit needs: List<Span>, is_wanted: fn(Entry) -> Bool) {
   claim is_merged(needs)
@@ -32,6 +29,11 @@ fn gather(entries: [Entry], edit needs: List<Span>, is_wanted: fn(Entry) -> Bool
   }
 
   merge(edit needs)
+}
+
+// The kind of a path that may step, for where it is now.
+fn stepping_kind(tracker: Tracker, max_size: WatchSize) -> Kind {
+  :may_step(Box.of(regions_of(tracker, max_size)))
 }
 
 fn regions_of(tracker: Tracker, max_size: WatchSize) -> Regions {

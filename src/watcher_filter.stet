@@ -23,7 +23,7 @@ fn Filter.fill(edit self, entries: [Entry]) {
   for at, entry in entries {
     invariant @lists(entries, at) and every target in @padded { target.outer == 0 }
 
-    if not entry.may_step { continue }
+    if not entry.may_step() { continue }
     if entry.tracker.padded_target() is some(bounds) {
       @spans.extend(entry.tracker.links)
       @padded.push(Padded { entry: at, bounds })
@@ -51,7 +51,7 @@ fn Filter.fill(edit self, entries: [Entry]) {
 
 fn Filter.is_touched_by(self, written: Span, entries: [Entry]) -> Bool {
   proved require @is_for(entries)
-  claim result == any entry in entries { entry.may_step and entry.tracker.needs_any_of(written) }
+  claim result == any entry in entries { entry.may_step() and entry.tracker.needs_any_of(written) }
 
   prove every span in @spans {
     if span.overlaps(written) { covers(@spans, max(span.first, written.first)) }
@@ -97,15 +97,15 @@ spec fn are_nested(padded: [Padded], count: Int) -> Bool {
 spec fn Filter.lists(self, entries: [Entry], count: Int) -> Bool {
   (every address: u64 {
     if covers(@spans, address) {
-      any entry in entries { entry.may_step and entry.tracker.needs(address) }
+      any entry in entries { entry.may_step() and entry.tracker.needs(address) }
     }
   })
     and (every target in @padded {
-      target.entry < entries.size and entries[target.entry].may_step
+      target.entry < entries.size and entries[target.entry].may_step()
     })
     and every at, entry in entries {
       every address: u64 {
-        if at < count and entry.may_step and entry.tracker.needs(address) {
+        if at < count and entry.may_step() and entry.tracker.needs(address) {
           covers(@spans, address)
             or (entry.tracker.target_needs(address)
               and any target in @padded { target.entry == at and target.bounds.has(address) })

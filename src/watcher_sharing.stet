@@ -25,7 +25,7 @@ fn Sharing.update(
   proved require have_regions(entries, planner.limits.max_size)
   proved require is_merged(plain_needs) and are_needs_of(plain_needs, entries)
   proved require fewest_watches(plain_needs, planner.limits.max_size) <= planner.limits.slots
-  proved require every entry in entries { entry.may_step or not @stepped.has(entry.id) }
+  proved require every entry in entries { entry.may_step() or not @stepped.has(entry.id) }
   claim planner.limits == old planner.limits
   claim is_cover(watches, plain_needs) and is_allowed(watches, planner.limits)
   claim @is_right_for(entries, plain_needs, watches, planner.limits)
@@ -34,7 +34,7 @@ fn Sharing.update(
   claim are_notices(result) and gives_notices(result, entries, old @stepped, @stepped)
 
   // A debugger that never allows stepping doesn't pay for gathering its needs again.
-  if not entries.any(entry => entry.may_step) {
+  if not entries.any(entry => entry.may_step()) {
     @filter = Filter {}
     @stepped.clear()
     @place_watches(edit machine, edit planner, plain_needs, edit watches)
@@ -87,7 +87,7 @@ fn choose_stepped(
     and notices.is_empty()
   proved require is_merged(plain_needs)
     and fewest_watches(plain_needs, limits.max_size) <= limits.slots
-  proved require every entry in entries { entry.may_step or not was_stepped.has(entry.id) }
+  proved require every entry in entries { entry.may_step() or not was_stepped.has(entry.id) }
   claim need_stepping(result, entries, plain_needs, limits)
   claim are_notices(notices) and gives_notices(notices, entries, was_stepped, result)
 
@@ -112,8 +112,8 @@ fn choose_stepped(
     invariant every later in at..entries.size { not stepped.has(entries[later].id) }
     invariant are_notices(notices) and gives_notices(notices, entries[..at], was_stepped, stepped)
 
-    if not entry.may_step { continue }
-    taken.admit(entry.regions, limits) catch reason {
+    :may_step(regions) = entry.kind else continue
+    taken.admit(regions, limits) catch reason {
       prove has_no_room_left(entries, at, plain_needs, stepped, limits)
       stepped.add(entry.id)
       if not was_stepped.has(entry.id) { notices.push(entry.notice(reason)) }

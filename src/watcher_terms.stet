@@ -77,7 +77,7 @@ spec fn Watcher.has_paths_of(self, earlier: Watcher) -> Bool {
 }
 
 spec fn Entry.is_same_request(self, other: Entry) -> Bool {
-  @is_same_path(other) and @may_step == other.may_step
+  @is_same_path(other) and @may_step() == other.may_step()
 }
 
 spec fn Entry.is_same_path(self, other: Entry) -> Bool {
@@ -174,7 +174,7 @@ spec fn Watcher.adds_path(self, earlier: Watcher, id: PathId, text: Str, may_ste
     and @entries == earlier.entries + [entry]
     and entry.id == id
     and entry.text == text
-    and entry.may_step == may_step
+    and entry.may_step() == may_step
     and entry.state == :active
 }
 
@@ -190,7 +190,7 @@ spec fn Entry.resumes(self, earlier: Entry, missed: Change?) -> Bool {
 // Whether an active plain path depends on an address.
 spec fn is_needed(entries: [Entry], address: u64) -> Bool {
   any entry in entries {
-    entry.state == :active and not entry.may_step and entry.tracker.needs(address)
+    entry.state == :active and not entry.may_step() and entry.tracker.needs(address)
   }
 }
 
@@ -199,12 +199,12 @@ spec fn are_needs_of(needs: [Span], entries: [Entry]) -> Bool {
 }
 
 spec fn are_active_if_may_step(entries: [Entry]) -> Bool {
-  every entry in entries { not entry.may_step or entry.state == :active }
+  every entry in entries { not entry.may_step() or entry.state == :active }
 }
 
 spec fn have_regions(entries: [Entry], size: WatchSize) -> Bool {
   every entry in entries {
-    not entry.may_step or are_regions_of(entry.regions, entry.tracker, size)
+    if entry.kind is :may_step(regions) { are_regions_of(regions, entry.tracker, size) }
   }
 }
 
@@ -232,7 +232,7 @@ spec fn Sharing.is_right_for(
 ) -> Bool {
   @filter.is_for(entries)
     and (every entry in entries {
-      not entry.may_step or @stepped.has(entry.id) or every address: u64 {
+      not entry.may_step() or @stepped.has(entry.id) or every address: u64 {
         if entry.tracker.needs(address) { is_watched(watches, address) }
       }
     })
@@ -247,7 +247,7 @@ spec fn need_stepping(
   limits: Limits,
 ) -> Bool {
   (every id in stepped {
-    any entry in entries { entry.id == id and entry.may_step }
+    any entry in entries { entry.id == id and entry.may_step() }
   })
     and every at, entry in entries {
       if stepped.has(entry.id) { has_no_room_left(entries, at, plain_needs, stepped, limits) }
@@ -291,7 +291,7 @@ spec fn is_taken(
   address: u64,
 ) -> Bool {
   covers(plain_needs, address) or any older, entry in entries {
-    older < at and entry.may_step and not stepped.has(entry.id) and entry.tracker.needs(address)
+    older < at and entry.may_step() and not stepped.has(entry.id) and entry.tracker.needs(address)
   }
 }
 

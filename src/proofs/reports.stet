@@ -7,16 +7,15 @@ part of watcher
 spec fn Entry.is_update_of(self, earlier: Entry) -> Bool {
   if earlier.state != :active { return self == earlier }
   @is_same_request(earlier)
-    and @state == if not @may_step and @has_moved_since(earlier) { State.moved } else { :active }
+    and @state == if not @may_step() and @has_moved_since(earlier) { State.moved } else { :active }
 }
 
 // Whether this is an earlier entry, made active or suspended if it had moved.
 spec fn Entry.is_settled_from(self, earlier: Entry) -> Bool {
   @id == earlier.id
     and @text == earlier.text
-    and @may_step == earlier.may_step
     and @tracker == earlier.tracker
-    and @regions == earlier.regions
+    and @kind == earlier.kind
     and if earlier.state == :moved { @state != :moved } else { @state == earlier.state }
 }
 
@@ -104,7 +103,7 @@ spec fn Watcher.is_missed_by(self, before: Memory, after: Memory, from: Int, to:
     and every address: u64 {
       if from <= address < to {
         not covers(@needs, address)
-          and not any entry in @entries { entry.may_step and entry.tracker.needs(address) }
+          and not any entry in @entries { entry.may_step() and entry.tracker.needs(address) }
       }
     }
 }
