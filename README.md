@@ -177,7 +177,7 @@ told, are said plainly in src/trail.stet, src/sight.stet and src/watcher_terms.s
   they take it that you call `refresh`. If a write maps in just the bytes that it stores, and none of
   them is a target's padding, `after_write` is enough.
 - The rules on what the machine is asked are proved of the two functions that call it, `load_within`
-  and `place_watches`. Only the tests would catch a bad call that was added elsewhere.
+  and `Placer.place`. Only the tests would catch a bad call that was added elsewhere.
 - Running out of memory or stack isn't covered.
 
 **Checked on every call** of `watch`: that the target has some data, and a size that suits its type.

@@ -3,13 +3,14 @@
 part watcher_catch_up, watcher_entry, watcher_filter, watcher_sharing, watcher_terms
 part proofs/reports, proofs/sharing
 
-import ./cover { Limits, Planner, Watch, fewest_watches, is_allowed, is_cover, is_watched }
+import ./cover { Limits, Watch, fewest_watches, is_allowed, is_cover, is_watched }
 import ./cover { WatchSize, are_no_larger, none_takes_fewer }
-import ./machine { Machine, is_modeled, memory_of, watches_of }
+import ./machine { Machine, is_modeled, memory_of }
 import ./memory { Memory }
 import ./messages { Change, NoRoom, Notice, PathId, Report, Suspension, TooLarge, TooMany }
 import ./messages { UnknownPath }
 import ./path { BadPath, parse }
+import ./placer { Placer, keeps_machine }
 import ./room { Regions, Taken, check_data_size, check_spans, regions_are_enough, spans_fit }
 import ./sight { Reading, Sight, Subject, is_change, only_needs_matter }
 import ./spans { Span, any_overlaps, covers, is_merged, merge }
@@ -35,12 +36,12 @@ pub type Watcher {
   // How many of the machine's watches are set aside.
   pub readonly aside: Size,
   // Its limits are those of a machine with just the watches that are left.
-  planner: Planner,
+  placer: Placer,
   sharing: Sharing,
 }
-  claim @planner.limits.slots + @aside == @machine_limits.slots
-    and @planner.limits.min_size == @machine_limits.min_size
-    and @planner.limits.max_size == @machine_limits.max_size
+  claim @placer.limits().slots + @aside == @machine_limits.slots
+    and @placer.limits().min_size == @machine_limits.min_size
+    and @placer.limits().max_size == @machine_limits.max_size
   // The debugger always has the watches that it set aside.
   claim @watches.size + @aside <= @machine_limits.slots
   claim every pub method { @machine_limits == old @machine_limits }
@@ -48,13 +49,13 @@ pub type Watcher {
   claim is_merged(@needs) and are_needs_of(@needs, @entries)
   // Each byte that an active plain path depends on is watched, by watches that the machine can
   // take.
-  claim is_cover(@watches, @needs) and is_allowed(@watches, @planner.limits)
+  claim is_cover(@watches, @needs) and is_allowed(@watches, @placer.limits())
   // So is each that a path which may step depends on, unless it's stepped for lack of room.
-  claim @sharing.is_right_for(@entries, @needs, @watches, @planner.limits)
+  claim @sharing.is_right_for(@entries, @needs, @watches, @placer.limits())
   claim every entry in @entries { entry.state != :moved }
   // A path that may step is never suspended.
   claim are_active_if_may_step(@entries)
-  claim have_regions(@entries, @planner.limits.max_size)
+  claim have_regions(@entries, @placer.limits().max_size)
   claim every entry in @entries {
     @last_address <= entry.tracker.subject.architecture.last_address()
   }
@@ -69,9 +70,9 @@ pub type Watcher {
 // A watcher keeps copies of each target, and running out of memory would end the debugger. So it
 // refuses a target of more than `max_target_size` bytes.
 pub fn Watcher.new(limits: Limits, max_target_size: Size = 64 << 20) -> Watcher {
-  claim result.entries.is_empty() and result.watches.is_empty() and result.planner.limits == limits
+  claim result.entries.is_empty() and result.watches.is_empty() and result.placer.limits() == limits
   claim result.max_target_size == max_target_size
-  claim result.machine_limits == limits and result.aside == 0 and not result.sharing.has_set_watches
+  claim result.machine_limits == limits and result.aside == 0 and not result.placer.has_set_watches
 
   Watcher {
     entries: [],
@@ -82,7 +83,7 @@ pub fn Watcher.new(limits: Limits, max_target_size: Size = 64 << 20) -> Watcher 
     needs: [],
     watches: [],
     aside: 0,
-    planner: Planner(limits),
+    placer: Placer(limits),
     sharing: Sharing {},
   }
 }
@@ -109,7 +110,7 @@ pub fn Watcher.watch(
   claim if may_step { never fails NoRoom(_) }
   claim (fails BadPath(_)) == (parse(symbols, text) fails _)
   claim if succeeds { @adds_path(old self, result, text, may_step) }
-  claim if succeeds { @sharing.takes_over(old @sharing, machine, @watches) }
+  claim if succeeds { @placer.takes_over(old @placer, machine, @watches) }
   claim if is_modeled(machine) and (old self).is_current(memory) { @is_current(memory) }
 
   // The new path is the one that was asked for, and it's refused only if it's too large, or is
@@ -120,7 +121,7 @@ pub fn Watcher.watch(
       and symbols.least_data(parsed.type) returns least_size {
     subject = Subject { path: parsed, architecture: symbols.architecture, mask: bits }
     data_size = bits.count(byte => byte != 0)
-    most_covered = @planner.limits.slots * @planner.limits.max_size
+    most_covered = @placer.limits().slots * @placer.limits().max_size
     if succeeds {
       @entries.last() is some(entry)
         and entry.tracker.subject == subject
@@ -132,14 +133,14 @@ pub fn Watcher.watch(
     } else {
       max(least_size, data_size) > most_covered
         or not is_modeled(machine)
-        or has_no_room(@needs, subject, subject.sight_in(memory), @planner.limits)
+        or has_no_room(@needs, subject, subject.sight_in(memory), @placer.limits())
     }
   }
 
   path = parse(symbols, text)
 
   // A value that could never be covered or kept is refused before any memory is set aside for it.
-  limits = @planner.limits
+  limits = @placer.limits()
   least_data = symbols.least_data(path.type) catch _ { panic(undescribed) }
   if not may_step { check_data_size(least_data, limits) }
   size = symbols.size_of(path.type) catch _ { panic(undescribed) }
@@ -156,7 +157,7 @@ pub fn Watcher.watch(
   @last_id += 1
   kind = if may_step { stepping_kind(tracker, limits.max_size) } else { :plain }
   @entries.push(Entry { id: @last_id, text, tracker, state: :active, kind })
-  _ = @sharing.update(edit machine, edit @planner, @entries, @needs, edit @watches)
+  _ = @sharing.update(edit machine, edit @placer, @entries, @needs, edit @watches)
   @last_id
 }
 
@@ -166,14 +167,14 @@ pub fn Watcher.unwatch(edit self, edit machine: any Machine, id: PathId) -> Bool
   claim result == (old @entries).any(entry => entry.id == id)
   claim result or (identical(self, old self) and identical(machine, old machine))
   claim @entries == (old @entries).filter(entry => entry.id != id)
-  claim @last_id == old @last_id and @planner.limits == old @planner.limits
+  claim @last_id == old @last_id and @placer.limits() == (old @placer).limits()
 
   at = @position(id) else return false
   @entries.remove(at)
   @last_address = @entries.map(entry => entry.tracker.last_address()).min() else u64.max_value()
   gather(@entries, edit @needs, entry => entry.is_active_plain())
-  proof none_takes_fewer(@needs, @planner.limits, @watches)
-  _ = @sharing.update(edit machine, edit @planner, @entries, @needs, edit @watches)
+  proof none_takes_fewer(@needs, @placer.limits(), @watches)
+  _ = @sharing.update(edit machine, edit @placer, @entries, @needs, edit @watches)
   true
 }
 
@@ -195,7 +196,7 @@ pub fn Watcher.resume(
 
   claim if may_step { never fails NoRoom(_) }
   claim (fails UnknownPath) == not (old @entries).any(entry => entry.id == id)
-  claim @last_id == old @last_id and @planner.limits == old @planner.limits
+  claim @last_id == old @last_id and @placer.limits() == (old @placer).limits()
   claim @entries.size == old @entries.size and every at, was in old @entries {
     if was.id != id or was.state == :active {
       @entries[at] == was and (was.id != id or (succeeds and result is none))
@@ -206,7 +207,7 @@ pub fn Watcher.resume(
     } else {
       subject = was.tracker.subject
       not is_modeled(machine)
-        or has_no_room(@needs, subject, subject.sight_in(memory), @planner.limits)
+        or has_no_room(@needs, subject, subject.sight_in(memory), @placer.limits())
     }
   }
 
@@ -216,16 +217,16 @@ pub fn Watcher.resume(
   // This works on a copy, so that a failure doesn't swallow a change.
   var tracker = copy @entries[at].tracker
   update = tracker.reload(machine)
-  proof none_takes_fewer(@needs, @planner.limits, @watches)
+  proof none_takes_fewer(@needs, @placer.limits(), @watches)
   if may_step {
-    @entries[at].kind = stepping_kind(tracker, @planner.limits.max_size)
+    @entries[at].kind = stepping_kind(tracker, @placer.limits().max_size)
   } else {
-    @needs = needs_with(@needs, tracker, @planner.limits)
+    @needs = needs_with(@needs, tracker, @placer.limits())
   }
 
   @entries[at].tracker = tracker
   @entries[at].state = :active
-  _ = @sharing.update(edit machine, edit @planner, @entries, @needs, edit @watches)
+  _ = @sharing.update(edit machine, edit @placer, @entries, @needs, edit @watches)
 
   (before, after) = try update.change
   Change { id, path: @entries[at].text, before, after }
@@ -244,7 +245,7 @@ pub fn Watcher.set_aside(edit self, edit machine: any Machine, count: Size) fail
   claim if succeeds {
     @aside == count
       and @watches.size + count <= @machine_limits.slots
-      and @sharing.takes_over(old @sharing, machine, @watches)
+      and @placer.takes_over(old @placer, machine, @watches)
   }
 
   claim @entries == old @entries and @last_id == old @last_id
@@ -266,8 +267,8 @@ pub fn Watcher.set_aside(edit self, edit machine: any Machine, count: Size) fail
   check_spans(@needs, limits)
 
   @aside = count
-  @planner = Planner(limits)
-  _ = @sharing.update(edit machine, edit @planner, @entries, @needs, edit @watches)
+  @placer.set_limits(limits)
+  _ = @sharing.update(edit machine, edit @placer, @entries, @needs, edit @watches)
 }
 
 // Whether changes to a path are being reported.
@@ -284,7 +285,7 @@ pub fn Watcher.is_stepped(self, id: PathId) -> Bool {
     any at, entry in @entries {
       entry.id == id
         and entry.may_step()
-        and has_no_room_left(@entries, at, @needs, @sharing.stepped, @planner.limits)
+        and has_no_room_left(@entries, at, @needs, @sharing.stepped, @placer.limits())
     }
   }
 

@@ -21,13 +21,13 @@ fn Watcher.catch_up(edit self, edit machine: any Machine, written: Span) -> List
 
   spec earlier = @entries
   var reports = List<Report>()
-  if not update_entries(edit @entries, machine, written, @planner.limits.max_size, edit reports) {
-    proof stays_right(@sharing, @entries, earlier, @needs, @watches, @planner.limits)
+  if not update_entries(edit @entries, machine, written, @placer.limits().max_size, edit reports) {
+    proof stays_right(@sharing, @entries, earlier, @needs, @watches, @placer.limits())
     return reports
   }
 
-  make_room(edit @entries, edit @needs, @planner.limits, proof_only(@watches), edit reports)
-  notices = @sharing.update(edit machine, edit @planner, @entries, @needs, edit @watches)
+  make_room(edit @entries, edit @needs, @placer.limits(), proof_only(@watches), edit reports)
+  notices = @sharing.update(edit machine, edit @placer, @entries, @needs, edit @watches)
   reports.append(notices)
   reports
 }

@@ -69,7 +69,7 @@ spec fn Entry.is_told_by(self, change: Change, before: Reading, after: Reading) 
 // were.
 spec fn Watcher.has_paths_of(self, earlier: Watcher) -> Bool {
   @last_id == earlier.last_id
-    and @planner.limits == earlier.planner.limits
+    and @placer.limits() == earlier.placer.limits()
     and @entries.size == earlier.entries.size
     and every at, was in earlier.entries {
       @entries[at].is_same_request(was) and (was.state == :active or @entries[at] == was)
@@ -98,7 +98,7 @@ spec fn Watcher.reports_suspensions(self, earlier: Watcher, reports: [Report]) -
         any at, entry in @entries {
           earlier.entries[at].state == :active
             and entry.has_moved_since(earlier.entries[at])
-            and entry.is_crowded_out(suspension, @needs, @planner.limits)
+            and entry.is_crowded_out(suspension, @needs, @placer.limits())
         }
       }
     }
@@ -169,7 +169,7 @@ spec fn id_in(report: Report) -> PathId {
 spec fn Watcher.adds_path(self, earlier: Watcher, id: PathId, text: Str, may_step: Bool) -> Bool {
   id == earlier.last_id + 1
     and @last_id == id
-    and @planner.limits == earlier.planner.limits
+    and @placer.limits() == earlier.placer.limits()
     and @entries.last() is some(entry)
     and @entries == earlier.entries + [entry]
     and entry.id == id
@@ -299,19 +299,6 @@ spec fn is_in_order(entries: [Entry]) -> Bool {
   every j in 0..entries.size {
     every i in 0..j { entries[i].id < entries[j].id }
   }
-}
-
-// Whether the machine still has the watches that the watcher thinks it has, and the same memory.
-spec fn keeps_machine<M: Machine>(before: M, watched: [Watch], after: M, watches: [Watch]) -> Bool {
-  is_modeled(after) == is_modeled(before)
-    and memory_of(after) == memory_of(before)
-    and (not is_modeled(before) or watches_of(before) != watched or watches_of(after) == watches)
-}
-
-// Whether the watches have been set, and if this was the first time, the machine has just those.
-spec fn Sharing.takes_over(self, earlier: Sharing, machine: any Machine, watches: [Watch]) -> Bool {
-  @has_set_watches
-    and (earlier.has_set_watches or not is_modeled(machine) or watches_of(machine) == watches)
 }
 
 // Whether no watches that the machine can take would cover a path along with `needs`.
