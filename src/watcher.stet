@@ -1,7 +1,16 @@
 // Shares a machine's few watches among the paths that a user has asked for.
+//
+// This file has the watcher's calls, and what each one claims. Its parts do the work:
+// - watcher_entry has what's kept for each path.
+// - watcher_coverage keeps the paths together, and moves the watches after a call has changed them.
+// - watcher_catch_up finds what a write has changed, and room for the plain paths that it has
+//   moved.
+// - watcher_sharing chooses which paths are stepped.
+// - watcher_filter tells whether a write touches a path that may step.
+// - watcher_terms defines the terms that the claims use.
 
-part watcher_catch_up, watcher_entry, watcher_filter, watcher_sharing, watcher_terms
-part proofs/reports, proofs/sharing
+part watcher_catch_up, watcher_coverage, watcher_entry, watcher_filter, watcher_sharing
+part watcher_terms, proofs/reports, proofs/sharing
 
 import ./cover { Limits, Watch, fewest_watches, is_allowed, is_cover, is_watched }
 import ./cover { WatchSize, are_no_larger, none_takes_fewer }
@@ -21,70 +30,65 @@ import ./value { Value }
 // A watcher belongs to one machine, and takes as its own all the watches that aren't set aside. It
 // replaces any that the machine has when `watch` or `set_aside` first succeeds.
 pub type Watcher {
-  // In order of their ids.
-  entries: List<Entry>,
+  coverage: Coverage,
   last_id: PathId,
   // All that the machine has, whatever is set aside.
   machine_limits: Limits,
   // The top of the debugged program's memory, or the lowest one if its paths differ.
   last_address: u64,
   max_target_size: Size,
-  // The bytes that the active plain paths depend on. Only these decide whether a plain path fits.
-  needs: List<Span>,
   // What the machine was last told to watch.
   pub readonly watches: List<Watch>,
   // How many of the machine's watches are set aside.
   pub readonly aside: Size,
-  // Its limits are those of a machine with just the watches that are left.
-  placer: Placer,
-  sharing: Sharing,
 }
-  claim @placer.limits().slots + @aside == @machine_limits.slots
-    and @placer.limits().min_size == @machine_limits.min_size
-    and @placer.limits().max_size == @machine_limits.max_size
+  claim @coverage.limits().slots + @aside == @machine_limits.slots
+    and @coverage.limits().min_size == @machine_limits.min_size
+    and @coverage.limits().max_size == @machine_limits.max_size
   // The debugger always has the watches that it set aside.
   claim @watches.size + @aside <= @machine_limits.slots
   claim every pub method { @machine_limits == old @machine_limits }
   claim every pub method except [set_aside] { @aside == old @aside }
-  claim is_merged(@needs) and are_needs_of(@needs, @entries)
+  claim is_merged(@coverage.plain_needs) and are_needs_of(@coverage.plain_needs, @coverage.entries)
   // Each byte that an active plain path depends on is watched, by watches that the machine can
   // take.
-  claim is_cover(@watches, @needs) and is_allowed(@watches, @placer.limits())
+  claim is_cover(@watches, @coverage.plain_needs) and is_allowed(@watches, @coverage.limits())
   // So is each that a path which may step depends on, unless it's stepped for lack of room.
-  claim @sharing.is_right_for(@entries, @needs, @watches, @placer.limits())
-  claim every entry in @entries { entry.state != :moved }
+  claim @coverage.is_right_for(@watches)
+  claim every entry in @coverage.entries { entry.state != :moved }
   // A path that may step is never suspended.
-  claim are_active_if_may_step(@entries)
-  claim have_regions(@entries, @placer.limits().max_size)
-  claim every entry in @entries {
+  claim are_active_if_may_step(@coverage.entries)
+  claim have_regions(@coverage.entries, @coverage.limits().max_size)
+  claim every entry in @coverage.entries {
     @last_address <= entry.tracker.subject.architecture.last_address()
   }
   // A path that's been forgotten has no say in it.
-  claim @last_address == u64.max_value() or any entry in @entries {
+  claim @last_address == u64.max_value() or any entry in @coverage.entries {
     @last_address == entry.tracker.subject.architecture.last_address()
   }
-  claim is_in_order(@entries)
+  claim is_in_order(@coverage.entries)
     and @last_id >= 0
-    and every entry in @entries { 1 <= entry.id <= @last_id }
+    and every entry in @coverage.entries { 1 <= entry.id <= @last_id }
 
 // A watcher keeps copies of each target, and running out of memory would end the debugger. So it
 // refuses a target of more than `max_target_size` bytes.
 pub fn Watcher.new(limits: Limits, max_target_size: Size = 64 << 20) -> Watcher {
-  claim result.entries.is_empty() and result.watches.is_empty() and result.placer.limits() == limits
+  claim result.coverage.entries.is_empty()
+    and result.watches.is_empty()
+    and result.coverage.limits() == limits
   claim result.max_target_size == max_target_size
-  claim result.machine_limits == limits and result.aside == 0 and not result.placer.has_set_watches
+  claim result.machine_limits == limits
+    and result.aside == 0
+    and not result.coverage.placer.has_set_watches
 
   Watcher {
-    entries: [],
+    coverage: Coverage { placer: Placer(limits) },
     last_id: 0,
     machine_limits: limits,
     last_address: u64.max_value(),
     max_target_size,
-    needs: [],
     watches: [],
     aside: 0,
-    placer: Placer(limits),
-    sharing: Sharing {},
   }
 }
 
@@ -110,7 +114,10 @@ pub fn Watcher.watch(
   claim if may_step { never fails NoRoom(_) }
   claim (fails BadPath(_)) == (parse(symbols, text) fails _)
   claim if succeeds { @adds_path(old self, result, text, may_step) }
-  claim if succeeds { @placer.takes_over(old @placer, machine, @watches) }
+  claim if succeeds {
+    @coverage.placer.takes_over(old @coverage.placer, machine, @watches)
+  }
+
   claim if is_modeled(machine) and (old self).is_current(memory) { @is_current(memory) }
 
   // The new path is the one that was asked for, and it's refused only if it's too large, or is
@@ -121,9 +128,9 @@ pub fn Watcher.watch(
       and symbols.least_data(parsed.type) returns least_size {
     subject = Subject { path: parsed, architecture: symbols.architecture, mask: bits }
     data_size = bits.count(byte => byte != 0)
-    most_covered = @placer.limits().slots * @placer.limits().max_size
+    most_covered = @coverage.limits().slots * @coverage.limits().max_size
     if succeeds {
-      @entries.last() is some(entry)
+      @coverage.entries.last() is some(entry)
         and entry.tracker.subject == subject
         and target_size <= @max_target_size
         and (may_step or data_size <= most_covered)
@@ -133,14 +140,14 @@ pub fn Watcher.watch(
     } else {
       max(least_size, data_size) > most_covered
         or not is_modeled(machine)
-        or has_no_room(@needs, subject, subject.sight_in(memory), @placer.limits())
+        or @coverage.has_no_room_for(subject, memory)
     }
   }
 
   path = parse(symbols, text)
 
   // A value that could never be covered or kept is refused before any memory is set aside for it.
-  limits = @placer.limits()
+  limits = @coverage.limits()
   least_data = symbols.least_data(path.type) catch _ { panic(undescribed) }
   if not may_step { check_data_size(least_data, limits) }
   size = symbols.size_of(path.type) catch _ { panic(undescribed) }
@@ -151,30 +158,32 @@ pub fn Watcher.watch(
   if not may_step { check_data_size(mask.count(bits => bits != 0), limits) }
 
   tracker = Tracker(machine, symbols.architecture, path, mask)
-  proof none_takes_fewer(@needs, limits, @watches)
-  if not may_step { @needs = needs_with(@needs, tracker, limits) }
+  proof none_takes_fewer(@coverage.plain_needs, limits, @watches)
+  if not may_step { @coverage.plain_needs = @coverage.plain_needs_with(tracker) }
+
   @last_address = min(@last_address, symbols.architecture.last_address())
   @last_id += 1
   kind = if may_step { stepping_kind(tracker, limits.max_size) } else { :plain }
-  @entries.push(Entry { id: @last_id, text, tracker, state: :active, kind })
-  _ = @sharing.update(edit machine, edit @placer, @entries, @needs, edit @watches)
+  @coverage.entries.push(Entry { id: @last_id, text, tracker, state: :active, kind })
+  _ = @coverage.update(edit machine, edit @watches)
   @last_id
 }
 
 // Forgets a path, and frees the watches that only it needed. Returns false if there's no such path.
 pub fn Watcher.unwatch(edit self, edit machine: any Machine, id: PathId) -> Bool {
   claim keeps_machine(old machine, old @watches, machine, @watches)
-  claim result == (old @entries).any(entry => entry.id == id)
+  claim result == (old @coverage.entries).any(entry => entry.id == id)
   claim result or (identical(self, old self) and identical(machine, old machine))
-  claim @entries == (old @entries).filter(entry => entry.id != id)
-  claim @last_id == old @last_id and @placer.limits() == (old @placer).limits()
+  claim @coverage.entries == (old @coverage.entries).filter(entry => entry.id != id)
+  claim @last_id == old @last_id and @coverage.limits() == (old @coverage).limits()
 
   at = @position(id) else return false
-  @entries.remove(at)
-  @last_address = @entries.map(entry => entry.tracker.last_address()).min() else u64.max_value()
-  gather(@entries, edit @needs, entry => entry.is_active_plain())
-  proof none_takes_fewer(@needs, @placer.limits(), @watches)
-  _ = @sharing.update(edit machine, edit @placer, @entries, @needs, edit @watches)
+  @coverage.entries.remove(at)
+  @last_address =
+    @coverage.entries.map(entry => entry.tracker.last_address()).min() else u64.max_value()
+  gather(@coverage.entries, edit @coverage.plain_needs, entry => entry.is_active_plain())
+  proof none_takes_fewer(@coverage.plain_needs, @coverage.limits(), @watches)
+  _ = @coverage.update(edit machine, edit @watches)
   true
 }
 
@@ -195,41 +204,40 @@ pub fn Watcher.resume(
   }
 
   claim if may_step { never fails NoRoom(_) }
-  claim (fails UnknownPath) == not (old @entries).any(entry => entry.id == id)
-  claim @last_id == old @last_id and @placer.limits() == (old @placer).limits()
-  claim @entries.size == old @entries.size and every at, was in old @entries {
-    if was.id != id or was.state == :active {
-      @entries[at] == was and (was.id != id or (succeeds and result is none))
-    } else if succeeds {
-      @entries[at].resumes(was, result)
-        and @entries[at].may_step() == may_step
-        and (not is_modeled(machine) or @entries[at].tracker.is_current(memory))
-    } else {
-      subject = was.tracker.subject
-      not is_modeled(machine)
-        or has_no_room(@needs, subject, subject.sight_in(memory), @placer.limits())
+  claim (fails UnknownPath) == not (old @coverage.entries).any(entry => entry.id == id)
+  claim @last_id == old @last_id and @coverage.limits() == (old @coverage).limits()
+  claim @coverage.entries.size == old @coverage.entries.size
+    and every at, was in old @coverage.entries {
+      if was.id != id or was.state == :active {
+        @coverage.entries[at] == was and (was.id != id or (succeeds and result is none))
+      } else if succeeds {
+        @coverage.entries[at].resumes(was, result)
+          and @coverage.entries[at].may_step() == may_step
+          and (not is_modeled(machine) or @coverage.entries[at].tracker.is_current(memory))
+      } else {
+        not is_modeled(machine) or @coverage.has_no_room_for(was.tracker.subject, memory)
+      }
     }
-  }
 
   at = @position(id) else fail UnknownPath { id }
-  if @entries[at].state == :active { return none }
+  if @coverage.entries[at].state == :active { return none }
 
   // This works on a copy, so that a failure doesn't swallow a change.
-  var tracker = copy @entries[at].tracker
+  var tracker = copy @coverage.entries[at].tracker
   update = tracker.reload(machine)
-  proof none_takes_fewer(@needs, @placer.limits(), @watches)
+  proof none_takes_fewer(@coverage.plain_needs, @coverage.limits(), @watches)
   if may_step {
-    @entries[at].kind = stepping_kind(tracker, @placer.limits().max_size)
+    @coverage.entries[at].kind = stepping_kind(tracker, @coverage.limits().max_size)
   } else {
-    @needs = needs_with(@needs, tracker, @placer.limits())
+    @coverage.plain_needs = @coverage.plain_needs_with(tracker)
   }
 
-  @entries[at].tracker = tracker
-  @entries[at].state = :active
-  _ = @sharing.update(edit machine, edit @placer, @entries, @needs, edit @watches)
+  @coverage.entries[at].tracker = tracker
+  @coverage.entries[at].state = :active
+  _ = @coverage.update(edit machine, edit @watches)
 
   (before, after) = try update.change
-  Change { id, path: @entries[at].text, before, after }
+  Change { id, path: @coverage.entries[at].text, before, after }
 }
 
 // Leaves `count` of the machine's watches to the debugger, in place of any earlier number, and fits
@@ -245,16 +253,16 @@ pub fn Watcher.set_aside(edit self, edit machine: any Machine, count: Size) fail
   claim if succeeds {
     @aside == count
       and @watches.size + count <= @machine_limits.slots
-      and @placer.takes_over(old @placer, machine, @watches)
+      and @coverage.placer.takes_over(old @coverage.placer, machine, @watches)
   }
 
-  claim @entries == old @entries and @last_id == old @last_id
+  claim @coverage.entries == old @coverage.entries and @last_id == old @last_id
 
   // It's refused only if the machine hasn't that many, or the plain paths can't do without them.
   claim (fails TooMany(_)) == (count > @machine_limits.slots)
   claim if fails NoRoom(_) {
     every others: List<Watch> {
-      if is_allowed(others, @machine_limits) and is_cover(others, @needs) {
+      if is_allowed(others, @machine_limits) and is_cover(others, @coverage.plain_needs) {
         others.size + count > @machine_limits.slots
       }
     }
@@ -264,64 +272,64 @@ pub fn Watcher.set_aside(edit self, edit machine: any Machine, count: Size) fail
   if count > total { fail TooMany { count, total } }
 
   limits = Limits { ..@machine_limits, slots: total - count }
-  check_spans(@needs, limits)
+  check_spans(@coverage.plain_needs, limits)
 
   @aside = count
-  @placer.set_limits(limits)
-  _ = @sharing.update(edit machine, edit @placer, @entries, @needs, edit @watches)
+  @coverage.placer.set_limits(limits)
+  _ = @coverage.update(edit machine, edit @watches)
 }
 
 // Whether changes to a path are being reported.
 pub fn Watcher.is_active(self, id: PathId) -> Bool {
-  claim result == any entry in @entries { entry.id == id and entry.state == :active }
+  claim result == any entry in @coverage.entries { entry.id == id and entry.state == :active }
 
-  @position(id) is some(at) and @entries[at].state == :active
+  @position(id) is some(at) and @coverage.entries[at].state == :active
 }
 
 // Whether a path is active but off the watches, so that a write can change it without a trap.
 pub fn Watcher.is_stepped(self, id: PathId) -> Bool {
   // The debugger is never asked to step needlessly, or for a plain path.
   claim if result {
-    any at, entry in @entries {
-      entry.id == id
-        and entry.may_step()
-        and has_no_room_left(@entries, at, @needs, @sharing.stepped, @placer.limits())
+    any at, entry in @coverage.entries {
+      entry.id == id and entry.may_step() and @coverage.has_no_room_left_for(at)
     }
   }
 
   // Nor is it ever left waiting for a trap that can't come.
-  claim result or every entry in @entries {
+  claim result or every entry in @coverage.entries {
     entry.id != id or entry.state != :active or every address: u64 {
       if entry.tracker.needs(address) { is_watched(@watches, address) }
     }
   }
 
-  @sharing.stepped.has(id)
+  @coverage.stepped.has(id)
 }
 
 // Whether any path is stepped. While one is, call `after_write` after every write, trapped or not.
 // Any call that edits the watcher can change the answer.
 pub fn Watcher.needs_stepping(self) -> Bool {
-  claim result == any entry in @entries { @is_stepped(entry.id) }
+  claim result == any entry in @coverage.entries { @is_stepped(entry.id) }
 
-  not @sharing.stepped.is_empty()
+  not @coverage.stepped.is_empty()
 }
 
 // Returns the value of an active path, or none for any other.
 pub fn Watcher.value(self, id: PathId) -> Value? {
   claim never panics
   claim (result is not none) == @is_active(id)
-  claim every entry in @entries {
+  claim every entry in @coverage.entries {
     if entry.id == id and result is some(value) {
       entry.tracker.subject.shows(value, entry.tracker.reading())
     }
   }
 
-  entry = @entries[try @position(id)]
+  entry = @coverage.entries[try @position(id)]
   if entry.state == :active { entry.tracker.value() } else { none }
 }
 
-fn Watcher.position(self, id: PathId) -> Int? { @entries.find_where(entry => entry.id == id) }
+fn Watcher.position(self, id: PathId) -> Int? {
+  @coverage.entries.find_where(entry => entry.id == id)
+}
 
 // Call this when a write has trapped, and after every write while `needs_stepping` says so, once
 // all of its bytes are in memory and before the next one. It moves the watches if it has to, and
@@ -359,7 +367,8 @@ pub fn Watcher.after_write(
   if i128(address) + size - 1 > @last_address { return @refresh(edit machine) }
 
   written = Span { first: address, last: address + u64(size - 1) }
-  if not any_overlaps(@needs, written) and not @sharing.filter.is_touched_by(written, @entries) {
+  if not any_overlaps(@coverage.plain_needs, written)
+      and not @coverage.filter.is_touched_by(written, @coverage.entries) {
     return []
   }
 
@@ -376,7 +385,7 @@ pub fn Watcher.refresh(edit self, edit machine: any Machine) -> List<Report> {
     }
   }
 
-  claim if (old @entries).is_empty() {
+  claim if (old @coverage.entries).is_empty() {
     identical(self, old self) and identical(machine, old machine)
   }
 

@@ -8,50 +8,54 @@ fn Watcher.catch_up(edit self, edit machine: any Machine, written: Span) -> List
 
   claim keeps_machine(old machine, old @watches, machine, @watches)
   claim every before: Memory {
-    if is_modeled(old machine) and (old self).is_current(before) and every entry in old @entries {
-      entry.state != :active or entry.tracker.may_be_write(written, before, after)
-    } {
+    if is_modeled(old machine)
+        and (old self).is_current(before)
+        and every entry in old @coverage.entries {
+          entry.state != :active or entry.tracker.may_be_write(written, before, after)
+        } {
       @has_caught_up(old self, before, after, result)
     }
   }
 
-  claim if (old @entries).is_empty() {
+  claim if (old @coverage.entries).is_empty() {
     identical(self, old self) and identical(machine, old machine)
   }
 
-  spec earlier = @entries
+  spec earlier = @coverage
   var reports = List<Report>()
-  if not update_entries(edit @entries, machine, written, @placer.limits().max_size, edit reports) {
-    proof stays_right(@sharing, @entries, earlier, @needs, @watches, @placer.limits())
+  if not @coverage.update_entries(machine, written, edit reports) {
+    proof stays_right(@coverage, earlier, @watches)
     return reports
   }
 
-  make_room(edit @entries, edit @needs, @placer.limits(), proof_only(@watches), edit reports)
-  notices = @sharing.update(edit machine, edit @placer, @entries, @needs, edit @watches)
+  @coverage.make_room(proof_only(@watches), edit reports)
+  notices = @coverage.update(edit machine, edit @watches)
   reports.append(notices)
   reports
 }
 
 // Reports each active path that a write has changed, and marks the plain ones that have moved.
 // Returns whether any path has moved.
-fn update_entries(
-  edit entries: List<Entry>,
+fn Coverage.update_entries(
+  edit self,
   machine: any Machine,
   written: Span,
-  max_size: WatchSize,
   edit reports: List<Report>,
 ) -> Bool {
-  proved require reports.is_empty() and is_in_order(entries) and have_regions(entries, max_size)
-  claim have_regions(entries, max_size)
-  claim are_updated(entries, old entries, entries.size, written, machine)
-  claim are_changes(reports, entries, old entries, entries.size)
-  claim result == any at, entry in entries { entry.has_moved_since((old entries)[at]) }
+  proved require reports.is_empty()
+    and is_in_order(@entries)
+    and have_regions(@entries, @limits().max_size)
+  claim have_regions(@entries, @limits().max_size)
+  claim are_updated(@entries, old @entries, @entries.size, written, machine)
+  claim are_changes(reports, @entries, old @entries, @entries.size)
+  claim result == any at, entry in @entries { entry.has_moved_since((old @entries)[at]) }
 
+  max_size = @limits().max_size
   var has_any_moved = false
-  for at, edit entry in entries {
-    invariant are_updated(entries, old entries, at, written, machine)
-    invariant have_regions(entries, max_size)
-    invariant are_changes(reports, entries, old entries, at)  // The rest have yet to be reported.
+  for at, edit entry in @entries {
+    invariant are_updated(@entries, old @entries, at, written, machine)
+    invariant have_regions(@entries, max_size)
+    invariant are_changes(reports, @entries, old @entries, at)  // The rest have yet to be reported.
 
     if entry.state != :active { continue }
     update = entry.tracker.after_write(machine, written) else continue
@@ -74,28 +78,31 @@ fn update_entries(
 
 // Makes each plain path that has moved active again, or else suspends it. `_watches` are those from
 // before the write, which show the prover that the other paths fit.
-fn make_room(
-  edit entries: List<Entry>,
-  edit needs: List<Span>,
-  limits: Limits,
-  _watches: ProofOnly<List<Watch>>,
-  edit reports: List<Report>,
-) {
-  proved require is_allowed(_watches, limits) and every address: u64 {
-    if is_needed(entries, address) { is_watched(_watches, address) }
+fn Coverage.make_room(edit self, _watches: ProofOnly<List<Watch>>, edit reports: List<Report>) {
+  proved require is_allowed(_watches, @limits()) and every address: u64 {
+    if is_needed(@entries, address) { is_watched(_watches, address) }
   }
 
-  proved require is_in_order(entries) and are_active_if_may_step(entries)
+  proved require is_in_order(@entries) and are_active_if_may_step(@entries)
   proved require are_in_order(reports) and every report in reports { report is :changed(_) }
-  claim adds_suspensions(reports, old reports, entries, old entries, entries.size, needs, limits)
-  claim is_merged(needs) and are_needs_of(needs, entries)
-  claim fewest_watches(needs, limits.max_size) <= limits.slots
-  claim entries.size == old entries.size
-  claim every at, entry in entries { entry.is_settled_from((old entries)[at]) }
+  claim adds_suspensions(
+    reports,
+    old reports,
+    @entries,
+    old @entries,
+    @entries.size,
+    @plain_needs,
+    @limits(),
+  )
+  claim is_merged(@plain_needs) and are_needs_of(@plain_needs, @entries)
+  claim fewest_watches(@plain_needs, @limits().max_size) <= @limits().slots
+  claim @entries.size == old @entries.size
+  claim every at, entry in @entries { entry.is_settled_from((old @entries)[at]) }
 
-  gather(entries, edit needs, entry => not entry.may_step() and entry.state != :suspended)
-  if spans_fit(needs, limits) {
-    for edit entry in entries {
+  limits = @limits()
+  gather(@entries, edit @plain_needs, entry => not entry.may_step() and entry.state != :suspended)
+  if spans_fit(@plain_needs, limits) {
+    for edit entry in @entries {
       if entry.state == :moved { entry.state = :active }
     }
 
@@ -104,12 +111,20 @@ fn make_room(
 
   // The paths that stayed where they were fitted before, so they still do. The others are offered
   // room in turn, from the oldest on.
-  gather(entries, edit needs, entry => entry.is_active_plain())
-  proof none_takes_fewer(needs, limits, _watches)
-  var taken = Taken.of(needs, limits.max_size)
-  for at, edit entry in entries {
-    invariant adds_suspensions(reports, old reports, entries, old entries, at, needs, limits)
-    invariant taken.is_around(needs, limits.max_size) and taken.count() <= limits.slots
+  gather(@entries, edit @plain_needs, entry => entry.is_active_plain())
+  proof none_takes_fewer(@plain_needs, limits, _watches)
+  var taken = Taken.of(@plain_needs, limits.max_size)
+  for at, edit entry in @entries {
+    invariant adds_suspensions(
+      reports,
+      old reports,
+      @entries,
+      old @entries,
+      at,
+      @plain_needs,
+      limits,
+    )
+    invariant taken.is_around(@plain_needs, limits.max_size) and taken.count() <= limits.slots
 
     if entry.state != :moved { continue }
     taken.admit(regions_of(entry.tracker, limits.max_size), limits) catch reason {
@@ -118,10 +133,10 @@ fn make_room(
       continue
     }
 
-    entry.tracker.add_needs(edit needs)
+    entry.tracker.add_needs(edit @plain_needs)
     entry.state = :active
   }
 
-  merge(edit needs)
-  proof regions_are_enough(taken, needs, limits.max_size)
+  merge(edit @plain_needs)
+  proof regions_are_enough(taken, @plain_needs, limits.max_size)
 }

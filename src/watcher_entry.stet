@@ -44,23 +44,3 @@ fn regions_of(tracker: Tracker, max_size: WatchSize) -> Regions {
   tracker.add_needs(edit needs)
   Regions.of(needs, max_size)
 }
-
-// Returns `needs` with those of one more path, if the machine can cover them all.
-fn needs_with(needs: [Span], tracker: Tracker, limits: Limits) -> List<Span> fails NoRoom {
-  claim never panics
-  claim if succeeds {
-    is_merged(result)
-      and fewest_watches(result, limits.max_size) <= limits.slots
-      and every address: u64 {
-        covers(result, address) == (covers(needs, address) or tracker.needs(address))
-      }
-  }
-
-  claim if fails { has_no_room(needs, tracker.subject, tracker.sight(), limits) }
-
-  var all = copy needs
-  tracker.add_needs(edit all)
-  merge(edit all)
-  check_spans(all, limits)
-  all
-}

@@ -2,48 +2,6 @@
 
 part of watcher
 
-type Sharing { filter: Filter = Filter {}, stepped: Set<PathId> = Set() }
-
-// Works out afresh which paths are stepped, and moves the watches to cover the others. Returns a
-// notice for each path that has gone on or off the watches.
-fn Sharing.update(
-  edit self,
-  edit machine: any Machine,
-  edit placer: Placer,
-  entries: [Entry],
-  plain_needs: [Span],
-  edit watches: List<Watch>,
-) -> List<Report> {
-  proved require is_in_order(entries) and are_active_if_may_step(entries)
-  proved require have_regions(entries, placer.limits().max_size)
-  proved require is_merged(plain_needs) and are_needs_of(plain_needs, entries)
-  proved require fewest_watches(plain_needs, placer.limits().max_size) <= placer.limits().slots
-  proved require every entry in entries { entry.may_step() or not @stepped.has(entry.id) }
-  claim placer.limits() == (old placer).limits()
-  claim is_cover(watches, plain_needs) and is_allowed(watches, placer.limits())
-  claim @is_right_for(entries, plain_needs, watches, placer.limits())
-  claim keeps_machine(old machine, old watches, machine, watches)
-  claim placer.takes_over(old placer, machine, watches)
-  claim are_notices(result) and gives_notices(result, entries, old @stepped, @stepped)
-
-  // A debugger that never allows stepping doesn't pay for gathering its needs again.
-  if not entries.any(entry => entry.may_step()) {
-    @filter = Filter {}
-    @stepped.clear()
-    placer.place(edit machine, plain_needs, edit watches)
-    return []
-  }
-
-  var notices = List<Report>()
-  @stepped = choose_stepped(entries, plain_needs, placer.limits(), @stepped, edit notices)
-  @filter.fill(entries)
-
-  var needs = List<Span>()
-  gather(entries, edit needs, entry => entry.state == :active and not @stepped.has(entry.id))
-  placer.place(edit machine, needs, edit watches)
-  notices
-}
-
 // Offers room to each path that may step, from the oldest on, and returns those that didn't fit.
 fn choose_stepped(
   entries: [Entry],

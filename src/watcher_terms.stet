@@ -3,7 +3,9 @@
 part of watcher
 
 // Whether each active path has the place and the value that following it afresh would find.
-pub spec fn Watcher.is_current(self, memory: Memory) -> Bool { are_current(@entries, memory) }
+pub spec fn Watcher.is_current(self, memory: Memory) -> Bool {
+  are_current(@coverage.entries, memory)
+}
 
 spec fn are_current(entries: [Entry], memory: Memory) -> Bool {
   every entry in entries { entry.state != :active or entry.tracker.is_current(memory) }
@@ -12,7 +14,7 @@ spec fn are_current(entries: [Entry], memory: Memory) -> Bool {
 // Whether a write to the addresses in `from..to` could have turned one memory into the other. One
 // that runs past the last address may have done anything.
 pub spec fn Watcher.may_be_write(self, before: Memory, after: Memory, from: Int, to: Int) -> Bool {
-  every entry in @entries {
+  every entry in @coverage.entries {
     subject = entry.tracker.subject
     entry.state != :active
       or subject.is_write(before, after, from, to)
@@ -33,21 +35,21 @@ pub spec fn Watcher.has_caught_up(
     and @has_paths_of(earlier)
     and are_in_order(reports)
     // No change is missed.
-    and (every entry in earlier.entries {
+    and (every entry in earlier.coverage.entries {
       not entry.changes(before, after)
         or any report in reports { report is :changed(change) and change.id == entry.id }
     })
     // No change is made up, and each has the right values.
     and (every report in reports {
       if report is :changed(change) {
-        any entry in earlier.entries {
+        any entry in earlier.coverage.entries {
           entry.changes(before, after)
             and entry.is_told_by(change, entry.reading_in(before), entry.reading_in(after))
         }
       }
     })
     and @reports_suspensions(earlier, reports)
-    and gives_notices(reports, @entries, earlier.sharing.stepped, @sharing.stepped)
+    and gives_notices(reports, @coverage.entries, earlier.coverage.stepped, @coverage.stepped)
 }
 
 spec fn Entry.reading_in(self, memory: Memory) -> Reading {
@@ -69,10 +71,11 @@ spec fn Entry.is_told_by(self, change: Change, before: Reading, after: Reading) 
 // were.
 spec fn Watcher.has_paths_of(self, earlier: Watcher) -> Bool {
   @last_id == earlier.last_id
-    and @placer.limits() == earlier.placer.limits()
-    and @entries.size == earlier.entries.size
-    and every at, was in earlier.entries {
-      @entries[at].is_same_request(was) and (was.state == :active or @entries[at] == was)
+    and @coverage.limits() == earlier.coverage.limits()
+    and @coverage.entries.size == earlier.coverage.entries.size
+    and every at, was in earlier.coverage.entries {
+      @coverage.entries[at].is_same_request(was)
+        and (was.state == :active or @coverage.entries[at] == was)
     }
 }
 
@@ -87,18 +90,18 @@ spec fn Entry.is_same_path(self, other: Entry) -> Bool {
 // Whether each path that's no longer active is reported, and each that's reported had moved to
 // where no watches could cover it along with the plain paths that are still active.
 spec fn Watcher.reports_suspensions(self, earlier: Watcher, reports: [Report]) -> Bool {
-  @entries.size == earlier.entries.size
-    and (every at, entry in @entries {
-      entry.state == earlier.entries[at].state or any report in reports {
+  @coverage.entries.size == earlier.coverage.entries.size
+    and (every at, entry in @coverage.entries {
+      entry.state == earlier.coverage.entries[at].state or any report in reports {
         report is :suspended(suspension) and suspension.id == entry.id
       }
     })
     and every report in reports {
       if report is :suspended(suspension) {
-        any at, entry in @entries {
-          earlier.entries[at].state == :active
-            and entry.has_moved_since(earlier.entries[at])
-            and entry.is_crowded_out(suspension, @needs, @placer.limits())
+        any at, entry in @coverage.entries {
+          earlier.coverage.entries[at].state == :active
+            and entry.has_moved_since(earlier.coverage.entries[at])
+            and entry.is_crowded_out(suspension, @coverage.plain_needs, @coverage.limits())
         }
       }
     }
@@ -169,9 +172,9 @@ spec fn id_in(report: Report) -> PathId {
 spec fn Watcher.adds_path(self, earlier: Watcher, id: PathId, text: Str, may_step: Bool) -> Bool {
   id == earlier.last_id + 1
     and @last_id == id
-    and @placer.limits() == earlier.placer.limits()
-    and @entries.last() is some(entry)
-    and @entries == earlier.entries + [entry]
+    and @coverage.limits() == earlier.coverage.limits()
+    and @coverage.entries.last() is some(entry)
+    and @coverage.entries == earlier.coverage.entries + [entry]
     and entry.id == id
     and entry.text == text
     and entry.may_step() == may_step
@@ -223,20 +226,14 @@ spec fn are_regions_of(regions: Regions, tracker: Tracker, size: WatchSize) -> B
 }
 
 // Whether each path that may step is either covered by the watches, or stepped for lack of room.
-spec fn Sharing.is_right_for(
-  self,
-  entries: [Entry],
-  plain_needs: [Span],
-  watches: [Watch],
-  limits: Limits,
-) -> Bool {
-  @filter.is_for(entries)
-    and (every entry in entries {
+spec fn Coverage.is_right_for(self, watches: [Watch]) -> Bool {
+  @filter.is_for(@entries)
+    and (every entry in @entries {
       not entry.may_step() or @stepped.has(entry.id) or every address: u64 {
         if entry.tracker.needs(address) { is_watched(watches, address) }
       }
     })
-    and need_stepping(@stepped, entries, plain_needs, limits)
+    and need_stepping(@stepped, @entries, @plain_needs, @limits())
 }
 
 // Whether each of some paths may step, and has no room.
@@ -252,6 +249,10 @@ spec fn need_stepping(
     and every at, entry in entries {
       if stepped.has(entry.id) { has_no_room_left(entries, at, plain_needs, stepped, limits) }
     }
+}
+
+spec fn Coverage.has_no_room_left_for(self, at: Int) -> Bool {
+  has_no_room_left(@entries, at, @plain_needs, @stepped, @limits())
 }
 
 // Whether no watches that the machine can take would cover entry `at` along with the plain paths,
@@ -299,6 +300,10 @@ spec fn is_in_order(entries: [Entry]) -> Bool {
   every j in 0..entries.size {
     every i in 0..j { entries[i].id < entries[j].id }
   }
+}
+
+spec fn Coverage.has_no_room_for(self, subject: Subject, memory: Memory) -> Bool {
+  has_no_room(@plain_needs, subject, subject.sight_in(memory), @limits())
 }
 
 // Whether no watches that the machine can take would cover a path along with `needs`.

@@ -97,13 +97,14 @@ spec fn adds_suspensions(
 
 // Whether memory changed by a write to `from..to` that touched nothing that a path depends on.
 spec fn Watcher.is_missed_by(self, before: Memory, after: Memory, from: Int, to: Int) -> Bool {
-  (every entry in @entries {
+  (every entry in @coverage.entries {
     entry.state != :active or entry.tracker.subject.is_write(before, after, from, to)
   })
     and every address: u64 {
       if from <= address < to {
-        not covers(@needs, address)
-          and not any entry in @entries { entry.may_step() and entry.tracker.needs(address) }
+        not covers(@coverage.plain_needs, address) and not any entry in @coverage.entries {
+          entry.may_step() and entry.tracker.needs(address)
+        }
       }
     }
 }
@@ -118,7 +119,7 @@ proof fn write_beside_changes_nothing(
   require watcher.is_current(before) and watcher.is_missed_by(before, after, from, to)
   claim watcher.has_caught_up(watcher, before, after, [])
 
-  prove every entry in watcher.entries {
+  prove every entry in watcher.coverage.entries {
     if entry.state == :active {
       entry.tracker.subject.sight_in(after) == entry.tracker.subject.sight_in(before)
     }

@@ -30,31 +30,25 @@ spec fn are_notices(reports: [Report]) -> Bool {
 }
 
 // Paths that are where they were share the watches as they did.
-proof fn stays_right(
-  sharing: Sharing,
-  entries: [Entry],
-  earlier: [Entry],
-  plain_needs: [Span],
-  watches: [Watch],
-  limits: Limits,
-) {
-  require sharing.is_right_for(earlier, plain_needs, watches, limits)
-  require entries.size == earlier.size and every at, entry in entries {
-    entry.is_same_request(earlier[at]) and not entry.has_moved_since(earlier[at])
+proof fn stays_right(now: Coverage, earlier: Coverage, watches: [Watch]) {
+  require earlier.is_right_for(watches)
+    and identical(now, Coverage { ..earlier, entries: now.entries })
+  require now.entries.size == earlier.entries.size and every at, entry in now.entries {
+    entry.is_same_request(earlier.entries[at]) and not entry.has_moved_since(earlier.entries[at])
   }
 
-  claim sharing.is_right_for(entries, plain_needs, watches, limits)
+  claim now.is_right_for(watches)
 
-  prove every at, entry in entries {
+  prove every at, entry in now.entries {
     every address: u64 {
-      entry.tracker.needs(address) == earlier[at].tracker.needs(address)
+      entry.tracker.needs(address) == earlier.entries[at].tracker.needs(address)
     }
   }
 
-  prove every at in 0..entries.size {
+  prove every at in 0..now.entries.size {
     every others: List<Watch> {
-      if covers_in_turn(others, entries, at, plain_needs, sharing.stepped) {
-        covers_in_turn(others, earlier, at, plain_needs, sharing.stepped)
+      if covers_in_turn(others, now.entries, at, now.plain_needs, now.stepped) {
+        covers_in_turn(others, earlier.entries, at, now.plain_needs, now.stepped)
       }
     }
   }
