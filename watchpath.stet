@@ -9,20 +9,16 @@ pub module
 
 import ./src/cover
 import ./src/machine
+import ./src/memory
 import ./src/messages
 import ./src/path
 import ./src/route
 import ./src/simulator
+import ./src/spans
 import ./src/symbols
 import ./src/types
 import ./src/value
 import ./src/watcher
-import ./src/memory
-import ./src/spans
-
-pub type Span = spans.Span
-
-pub type Memory = memory.Memory
 
 // The program that's being debugged.
 pub type Architecture = types.Architecture
@@ -58,3 +54,8 @@ pub type Suspension = messages.Suspension
 pub type Notice = messages.Notice
 pub type Value = value.Value
 pub type Missing = route.Missing
+
+// No call takes or returns these. They're exported because public terms of the claims name them:
+// `Watcher.has_caught_up` compares two Memory values, and `Memory.agrees_on` takes Spans.
+pub type Memory = memory.Memory
+pub type Span = spans.Span

@@ -138,7 +138,7 @@ pub fn Planner.plan(edit self, spans: [Span], edit watches: List<Watch>) {
   claim never panics except ["deep recursion"]
   claim @limits == old @limits
   claim is_allowed(watches, @limits) and is_cover(watches, spans)
-  claim is_in_order(watches)
+  claim are_in_address_order(watches)
 
   watches.clear()
   if spans.is_empty() { return }
@@ -155,7 +155,7 @@ pub fn Planner.plan(edit self, spans: [Span], edit watches: List<Watch>) {
 }
 
 // Whether each watch ends before the next begins.
-spec fn is_in_order(watches: [Watch]) -> Bool {
+spec fn are_in_address_order(watches: [Watch]) -> Bool {
   every i in 1..watches.size {
     watches[i - 1].address + watches[i - 1].size <= watches[i].address
   }

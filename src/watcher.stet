@@ -3,8 +3,7 @@
 // This file has the watcher's calls, and what each one claims. Its parts do the work:
 // - watcher_entry has what's kept for each path.
 // - watcher_coverage keeps the paths together, and moves the watches after a call has changed them.
-// - watcher_catch_up finds what a write has changed, and room for the plain paths that it has
-//   moved.
+// - watcher_catch_up finds what a write has changed, and finds room for plain paths that moved.
 // - watcher_sharing chooses which paths are stepped.
 // - watcher_filter tells whether a write touches a path that may step.
 // - watcher_terms defines the terms that the claims use.
@@ -49,7 +48,8 @@ pub type Watcher {
   claim @watches.size + @aside <= @machine_limits.slots
   claim every pub method { @machine_limits == old @machine_limits }
   claim every pub method except [set_aside] { @aside == old @aside }
-  claim is_merged(@coverage.plain_needs) and are_needs_of(@coverage.plain_needs, @coverage.entries)
+  claim is_merged(@coverage.plain_needs)
+    and are_plain_needs_of(@coverage.plain_needs, @coverage.entries)
   // Each byte that an active plain path depends on is watched, by watches that the machine can
   // take.
   claim is_cover(@watches, @coverage.plain_needs) and is_allowed(@watches, @coverage.limits())
@@ -66,7 +66,7 @@ pub type Watcher {
   claim @last_address == u64.max_value() or any entry in @coverage.entries {
     @last_address == entry.tracker.subject.architecture.last_address()
   }
-  claim is_in_order(@coverage.entries)
+  claim are_in_id_order(@coverage.entries)
     and @last_id >= 0
     and every entry in @coverage.entries { 1 <= entry.id <= @last_id }
 

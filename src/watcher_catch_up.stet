@@ -43,7 +43,7 @@ fn Coverage.update_entries(
   edit reports: List<Report>,
 ) -> Bool {
   proved require reports.is_empty()
-    and is_in_order(@entries)
+    and are_in_id_order(@entries)
     and have_regions(@entries, @limits().max_size)
   claim have_regions(@entries, @limits().max_size)
   claim are_updated(@entries, old @entries, @entries.size, written, machine)
@@ -80,11 +80,11 @@ fn Coverage.update_entries(
 // before the write, which show the prover that the other paths fit.
 fn Coverage.make_room(edit self, _watches: ProofOnly<List<Watch>>, edit reports: List<Report>) {
   proved require is_allowed(_watches, @limits()) and every address: u64 {
-    if is_needed(@entries, address) { is_watched(_watches, address) }
+    if is_plain_need(@entries, address) { is_watched(_watches, address) }
   }
 
-  proved require is_in_order(@entries) and are_active_if_may_step(@entries)
-  proved require are_in_order(reports) and every report in reports { report is :changed(_) }
+  proved require are_in_id_order(@entries) and are_active_if_may_step(@entries)
+  proved require are_in_report_order(reports) and every report in reports { report is :changed(_) }
   claim adds_suspensions(
     reports,
     old reports,
@@ -94,7 +94,7 @@ fn Coverage.make_room(edit self, _watches: ProofOnly<List<Watch>>, edit reports:
     @plain_needs,
     @limits(),
   )
-  claim is_merged(@plain_needs) and are_needs_of(@plain_needs, @entries)
+  claim is_merged(@plain_needs) and are_plain_needs_of(@plain_needs, @entries)
   claim fewest_watches(@plain_needs, @limits().max_size) <= @limits().slots
   claim @entries.size == old @entries.size
   claim every at, entry in @entries { entry.is_settled_from((old @entries)[at]) }

@@ -48,9 +48,9 @@ fn Coverage.update(
   edit machine: any Machine,
   edit watches: List<Watch>,
 ) -> List<Report> {
-  proved require is_in_order(@entries) and are_active_if_may_step(@entries)
+  proved require are_in_id_order(@entries) and are_active_if_may_step(@entries)
   proved require have_regions(@entries, @limits().max_size)
-  proved require is_merged(@plain_needs) and are_needs_of(@plain_needs, @entries)
+  proved require is_merged(@plain_needs) and are_plain_needs_of(@plain_needs, @entries)
   proved require fewest_watches(@plain_needs, @limits().max_size) <= @limits().slots
   proved require every entry in @entries { entry.may_step() or not @stepped.has(entry.id) }
   claim @limits() == (old self).limits()

@@ -10,7 +10,7 @@ fn choose_stepped(
   was_stepped: Set<PathId>,
   edit notices: List<Report>,
 ) -> Set<PathId> {
-  proved require is_in_order(entries)
+  proved require are_in_id_order(entries)
     and have_regions(entries, limits.max_size)
     and notices.is_empty()
   proved require is_merged(plain_needs)
@@ -23,7 +23,7 @@ fn choose_stepped(
   claim every needs: List<Span> {
     if is_merged(needs) and every address: u64 {
       if covers(needs, address) {
-        is_taken(entries, entries.size, plain_needs, result, address)
+        is_needed_ahead(entries, entries.size, plain_needs, result, address)
       }
     } {
       fewest_watches(needs, limits.max_size) <= limits.slots

@@ -33,7 +33,7 @@ pub spec fn Watcher.has_caught_up(
 ) -> Bool {
   @is_current(after)
     and @has_paths_of(earlier)
-    and are_in_order(reports)
+    and are_in_report_order(reports)
     // No change is missed.
     and (every entry in earlier.coverage.entries {
       not entry.changes(before, after)
@@ -101,7 +101,11 @@ spec fn Watcher.reports_suspensions(self, earlier: Watcher, reports: [Report]) -
         any at, entry in @coverage.entries {
           earlier.coverage.entries[at].state == :active
             and entry.has_moved_since(earlier.coverage.entries[at])
-            and entry.is_crowded_out(suspension, @coverage.plain_needs, @coverage.limits())
+            and entry.is_suspended_for_lack_of_room(
+              suspension,
+              @coverage.plain_needs,
+              @coverage.limits(),
+            )
         }
       }
     }
@@ -112,7 +116,14 @@ spec fn Entry.has_moved_since(self, earlier: Entry) -> Bool {
   now.links != was.links or now.target != was.target
 }
 
-spec fn Entry.is_crowded_out(self, suspension: Suspension, needs: [Span], limits: Limits) -> Bool {
+// Whether this is the path that a suspension tells of, and no watches could cover it beside
+// `needs`.
+spec fn Entry.is_suspended_for_lack_of_room(
+  self,
+  suspension: Suspension,
+  needs: [Span],
+  limits: Limits,
+) -> Bool {
   @state == :suspended
     and suspension.id == @id
     and suspension.path == @text
@@ -142,7 +153,7 @@ spec fn gives_notices(
 
 // Whether the changes come first, then the suspensions and then the notices, and each kind is in
 // order of id. So nothing is said twice.
-spec fn are_in_order(reports: [Report]) -> Bool {
+spec fn are_in_report_order(reports: [Report]) -> Bool {
   every j in 0..reports.size {
     every i in 0..j { comes_before(reports[i], reports[j]) }
   }
@@ -191,14 +202,14 @@ spec fn Entry.resumes(self, earlier: Entry, missed: Change?) -> Bool {
 }
 
 // Whether an active plain path depends on an address.
-spec fn is_needed(entries: [Entry], address: u64) -> Bool {
+spec fn is_plain_need(entries: [Entry], address: u64) -> Bool {
   any entry in entries {
     entry.state == :active and not entry.may_step() and entry.tracker.needs(address)
   }
 }
 
-spec fn are_needs_of(needs: [Span], entries: [Entry]) -> Bool {
-  every address: u64 { covers(needs, address) == is_needed(entries, address) }
+spec fn are_plain_needs_of(needs: [Span], entries: [Entry]) -> Bool {
+  every address: u64 { covers(needs, address) == is_plain_need(entries, address) }
 }
 
 spec fn are_active_if_may_step(entries: [Entry]) -> Bool {
@@ -277,14 +288,16 @@ spec fn covers_in_turn(
   stepped: Set<PathId>,
 ) -> Bool {
   0 <= at < entries.size and every address: u64 {
-    if entries[at].tracker.needs(address) or is_taken(entries, at, plain_needs, stepped, address) {
+    if entries[at].tracker.needs(address)
+        or is_needed_ahead(entries, at, plain_needs, stepped, address) {
       is_watched(watches, address)
     }
   }
 }
 
-// Whether a plain path depends on an address, or one before entry `at` that isn't stepped.
-spec fn is_taken(
+// Whether a path that gets room ahead of entry `at` depends on an address. Those are the plain
+// paths, and the older ones that aren't stepped.
+spec fn is_needed_ahead(
   entries: [Entry],
   at: Int,
   plain_needs: [Span],
@@ -296,7 +309,7 @@ spec fn is_taken(
   }
 }
 
-spec fn is_in_order(entries: [Entry]) -> Bool {
+spec fn are_in_id_order(entries: [Entry]) -> Bool {
   every j in 0..entries.size {
     every i in 0..j { entries[i].id < entries[j].id }
   }

@@ -23,7 +23,8 @@ spec fn Entry.has_changed_since(self, earlier: Entry) -> Bool {
   earlier.state == :active and is_change(earlier.tracker.reading(), @tracker.reading())
 }
 
-// Whether the first `count` entries have been updated for a write that left memory as `after`.
+// Whether the first `count` entries have been updated for a write that's now in the machine's
+// memory.
 spec fn are_updated(
   entries: [Entry],
   earlier: [Entry],
@@ -52,7 +53,7 @@ spec fn are_updated(
 spec fn are_changes(reports: [Report], entries: [Entry], earlier: [Entry], count: Int) -> Bool {
   0 <= count <= entries.size
     and entries.size == earlier.size
-    and are_in_order(reports)
+    and are_in_report_order(reports)
     and (every at in 0..count {
       not entries[at].has_changed_since(earlier[at])
         or any report in reports { report is :changed(change) and change.id == earlier[at].id }
@@ -82,7 +83,7 @@ spec fn adds_suspensions(
   0 <= count <= entries.size
     and entries.size == earlier.size
     and changes.is_prefix_of(reports)
-    and are_in_order(reports)
+    and are_in_report_order(reports)
     and (every at in 0..count {
       earlier[at].state != :moved or entries[at].state == :active or any report in reports {
         report is :suspended(suspension) and suspension.id == earlier[at].id
@@ -90,7 +91,8 @@ spec fn adds_suspensions(
     })
     and every place in changes.size..reports.size {
       reports[place] is :suspended(suspension) and any at in 0..count {
-        earlier[at].state == :moved and entries[at].is_crowded_out(suspension, needs, limits)
+        earlier[at].state == :moved
+          and entries[at].is_suspended_for_lack_of_room(suspension, needs, limits)
       }
     }
 }

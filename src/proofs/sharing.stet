@@ -13,11 +13,13 @@ spec fn is_room_taken(
   size: WatchSize,
 ) -> Bool {
   (every address: u64 {
-    if is_taken(entries, at, plain_needs, stepped, address) { taken.holds(address, size) }
+    if is_needed_ahead(entries, at, plain_needs, stepped, address) { taken.holds(address, size) }
   })
     and every watches: List<Watch> {
       if are_no_larger(watches, size) and every address: u64 {
-        if is_taken(entries, at, plain_needs, stepped, address) { is_watched(watches, address) }
+        if is_needed_ahead(entries, at, plain_needs, stepped, address) {
+          is_watched(watches, address)
+        }
       } {
         taken.is_watched_by(watches, size)
       }
@@ -26,7 +28,7 @@ spec fn is_room_taken(
 
 // Whether the reports are all notices, in order.
 spec fn are_notices(reports: [Report]) -> Bool {
-  are_in_order(reports) and every report in reports { report is :notice(_) }
+  are_in_report_order(reports) and every report in reports { report is :notice(_) }
 }
 
 // Paths that are where they were share the watches as they did.

@@ -69,7 +69,7 @@ spec fn Planner.extends(self, earlier: Planner) -> Bool {
 
 // Whether the watches have sizes that the machine has, and come in order before `end`.
 spec fn is_laid_out(watches: [Watch], limits: Limits, end: Int) -> Bool {
-  is_in_order(watches) and every watch in watches {
+  are_in_address_order(watches) and every watch in watches {
     limits.min_size <= watch.size <= limits.max_size and watch.address + watch.size <= end
   }
 }
