@@ -12,8 +12,14 @@ type Filter {
   padded: List<Padded> = [],
 }
 
-// Targets may overlap. Of those before this one in the list, only the first `outer` can end later.
-type Padded { entry: Size, bounds: Span, outer: Size = 0 }
+// A search goes back through the targets that start no later than a write ends. It can't stop at
+// one that ends before the write, since an earlier target may reach further, as an array does past
+// its items. But trying them all would make a write to an array's padding go through every record
+// that's watched inside the array.
+//
+// So each target has a shortcut: of those before it, only the first `skip_to` can end later than it
+// does. For an item, that leads back past the other items to the array.
+type Padded { entry: Size, bounds: Span, skip_to: Size = 0 }
 
 fn Filter.fill(edit self, entries: [Entry]) {
   claim @is_for(entries)
@@ -21,7 +27,7 @@ fn Filter.fill(edit self, entries: [Entry]) {
   @spans.clear()
   @padded.clear()
   for at, entry in entries {
-    invariant @lists(entries, at) and every target in @padded { target.outer == 0 }
+    invariant @lists(entries, at) and every target in @padded { target.skip_to == 0 }
 
     if not entry.may_step() { continue }
     if entry.tracker.padded_target() is some(bounds) {
@@ -34,18 +40,30 @@ fn Filter.fill(edit self, entries: [Entry]) {
 
   merge(edit @spans)
   @padded.sort_by(target => target.bounds.first)
-  for at in 1..@padded.size {
-    invariant @lists(entries, entries.size) and are_nested(@padded, at)
+  add_shortcuts(edit @padded)
+}
 
-    last = @padded[at].bounds.last
-    var outer: Size = at
-    while outer > 0 and @padded[outer - 1].bounds.last <= last {
-      invariant outer <= at and every i in outer..at { @padded[i].bounds.last <= last }
+// Works out each target's `skip_to`. It follows the shortcuts that it has so far, and so takes time
+// in proportion to the number of targets.
+fn add_shortcuts(edit padded: [Padded]) {
+  proved require have_shortcuts(padded, 0)
+  claim have_shortcuts(padded, padded.size)
+  claim every at, target in padded {
+    target.entry == (old padded)[at].entry and target.bounds == (old padded)[at].bounds
+  }
 
-      outer = @padded[outer - 1].outer
+  for at in 1..padded.size {
+    invariant have_shortcuts(padded, at)
+
+    last = padded[at].bounds.last
+    var skip_to: Size = at
+    while skip_to > 0 and padded[skip_to - 1].bounds.last <= last {
+      invariant skip_to <= at and every i in skip_to..at { padded[i].bounds.last <= last }
+
+      skip_to = padded[skip_to - 1].skip_to
     }
 
-    @padded[at].outer = outer
+    padded[at].skip_to = skip_to
   }
 }
 
@@ -68,7 +86,8 @@ fn Filter.is_touched_by(self, written: Span, entries: [Entry]) -> Bool {
 
     target = @padded[left - 1]
     if target.bounds.last < written.first {
-      left = target.outer
+      // The targets that this skips end no later, so they're all before the write too.
+      left = target.skip_to
     } else {
       if entries[target.entry].tracker.part_touched_by(written) is not none { return true }
       left -= 1
@@ -80,15 +99,15 @@ fn Filter.is_touched_by(self, written: Span, entries: [Entry]) -> Bool {
 
 // Whether it leads to just the bytes that the paths which may step depend on.
 spec fn Filter.is_for(self, entries: [Entry]) -> Bool {
-  is_merged(@spans) and @lists(entries, entries.size) and are_nested(@padded, @padded.size)
+  is_merged(@spans) and @lists(entries, entries.size) and have_shortcuts(@padded, @padded.size)
 }
 
-// Whether the targets are in order, and the first `count` have a right `outer`.
-spec fn are_nested(padded: [Padded], count: Int) -> Bool {
+// Whether the targets are in order, and the first `count` have a right `skip_to`.
+spec fn have_shortcuts(padded: [Padded], count: Int) -> Bool {
   every j, target in padded {
-    target.outer <= j and every i in 0..j {
+    target.skip_to <= j and every i in 0..j {
       padded[i].bounds.first <= target.bounds.first
-        and (j >= count or i < target.outer or padded[i].bounds.last <= target.bounds.last)
+        and (j >= count or i < target.skip_to or padded[i].bounds.last <= target.bounds.last)
     }
   }
 }
