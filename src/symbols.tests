@@ -5,13 +5,13 @@ fn field_at(name: Str, offset: Size, take type: Type) -> Field { Field { name, o
 
 test "a mask leaves out padding, in nested records, arrays and bit fields" {
   var symbols = Symbols()
-  symbols.add_record("Pair", 3, [
+  symbols.add_record("Flags", 3, [
     field_at("low", 0, :bit_field(Bits { width: 3 })),
     field_at("high", 0, :bit_field(Bits { skip: 7, width: 1 })),
     field_at("byte", 2, :unsigned(1)),
   ])
 
-  symbols.add_record("Outer", 8, [field_at("pairs", 1, :array(:record("Pair"), 2))])
+  symbols.add_record("Outer", 8, [field_at("flags", 1, :array(:record("Flags"), 2))])
   expect symbols.mask(:record("Outer")) == [0, 0x87, 0, 0xff, 0x87, 0, 0xff, 0]
 }
 

@@ -17,7 +17,7 @@ test "each kind of number is decoded in the machine's byte order" {
 }
 
 test "a record or an array is given as it lies in memory" {
-  type = each<Type>(:record("Pair"), :array(:unsigned(1), 2))
+  type = each<Type>(:record("Word"), :array(:unsigned(1), 2))
   expect decode(type, [1, 2], each(ByteOrder.all)) == :bytes([1, 2])
 }
 

@@ -2,25 +2,15 @@
 
 import watchpath { NoRoom, TooMany }
 import ../src/sample { pointer }
-import ./debugger { Debugger, buffer, current, guest, guest_job, root, status, text }
+import ./debugger { Debugger }
+import ./programs { buffer, guest, guest_login, login, root, server, status, text }
 
 const flags = buffer
 
 fn start() -> Debugger {
-  var debugger = Debugger(text_size: 32)
+  var debugger = server(text_size: 32)
   debugger.symbols.add_variable("flags", flags, :array(:unsigned(1), 8))
   debugger
-}
-
-// It fails the test if the call reads memory.
-fn Debugger.set_aside(edit self, count: Size) {
-  @machine.refuses_loads = true
-  @watcher.set_aside(edit @machine, count) catch e {
-    @machine.refuses_loads = false
-    fail e
-  }
-
-  @machine.refuses_loads = false
 }
 
 test "a path has to fit in the watches that are left" {
@@ -68,14 +58,14 @@ test "giving watches back doesn't resume a suspended path" {
   debugger.set_aside(1)
   _ = debugger.watch("root.status")
   id = debugger.watch(status)
-  expect debugger.write(current, pointer(guest_job)).1 == [
+  expect debugger.write(login, pointer(guest_login)).1 == [
     "{status} changed from 1 to 2",
     "{status} is no longer watched: it takes at least 4 watches, and the machine has 3",
   ]
 
   debugger.set_aside(0)
   expect not debugger.watcher.is_active(id) and debugger.watches() == "0x200+1"
-  expect debugger.watcher.resume(edit debugger.machine, id) is none
+  expect debugger.resume(id) is none
   expect debugger.watches() == "0x100+8 0x150+8 0x200+1 0x240+1"
 }
 
@@ -84,7 +74,7 @@ test "all of the watches can be set aside" {
   _ = debugger.watch(status, may_step: true)
   debugger.set_aside(4)
   expect debugger.stepped() == [1] and debugger.watches() == ""
-  expect debugger.write(current, pointer(guest_job)) == (false, ["{status} changed from 1 to 2"])
+  expect debugger.write(login, pointer(guest_login)) == (false, ["{status} changed from 1 to 2"])
 
   debugger.set_aside(1)
   expect debugger.stepped() == [] and debugger.watches() == "0x100+8 0x150+8 0x240+1"
@@ -108,7 +98,7 @@ test "a message that counts one watch says so" {
   expect debugger.set_aside(5) fails TooMany(of_four)
     and "{of_four}" == "can't set aside 5 of the machine's 4 watches"
 
-  debugger = Debugger(slots: 1)
+  debugger = server(slots: 1)
   expect debugger.set_aside(2) fails TooMany(of_one)
     and "{of_one}" == "can't set aside 2 of the machine's 1 watch"
 }
@@ -131,7 +121,7 @@ test "watches that the plain paths need can't be set aside" {
   expect debugger.watches() == "0x100+8 0x140+8 0x200+1 0x240+1"
   expect debugger.write(root, [3]) == (true, ["{status} changed from 1 to 3"])
 
-  _ = debugger.watcher.unwatch(edit debugger.machine, id)
+  _ = debugger.unwatch(id)
   debugger.set_aside(2)
   expect debugger.write(guest, [4]) == (true, ["guest.status changed from 2 to 4"])
 }
@@ -149,9 +139,9 @@ test "a plain path with no target stays until it gets one that doesn't fit" {
   // A suspended path doesn't stand in the way.
   debugger.set_aside(4)
   _ = debugger.write(text, pointer(0))
-  expect debugger.watcher.resume(edit debugger.machine, id) fails NoRoom { needed: 1, slots: 0 }
+  expect debugger.resume(id) fails NoRoom { needed: 1, slots: 0 }
   debugger.set_aside(3)
-  expect debugger.watcher.resume(edit debugger.machine, id) is not none
+  expect debugger.resume(id) is not none
   expect debugger.watches() == "0x108+8"
 }
 

@@ -1,27 +1,21 @@
 // One watcher that's used for programs with different pointer sizes.
 
-import watchpath { Architecture, IntegerSize, Limits, PathId, Simulator, Symbols, Watcher }
+import watchpath { Architecture, IntegerSize, PathId, Simulator, Symbols }
 import ../src/sample { pointer }
-import ../src/strict_machine { StrictMachine }
-import ./debugger { Debugger }
-
-fn start(base: u64, size: Size) -> Debugger {
-  limits = Limits { slots: 4, max_size: 8 }
-  machine = StrictMachine { simulator: Simulator(limits, base, size) }
-  Debugger { machine, symbols: Symbols(), watcher: Watcher(limits) }
-}
+import ./debugger { Debugger, four_watches }
 
 fn Debugger.watch_byte(edit self, pointer_size: IntegerSize, name: Str, address: u64) -> PathId {
-  var symbols = Symbols(Architecture { pointer_size })
-  symbols.add_variable(name, address, :unsigned(1))
-  @watcher.watch(edit @machine, symbols, name)
+  @symbols = Symbols(Architecture { pointer_size })
+  @symbols.add_variable(name, address, :unsigned(1))
+  @watch(name)
 }
 
 test "a forgotten 32-bit path doesn't make a write above 4 GiB read memory" {
   base: u64 = 0x5555_0000_0000
-  var debugger = start(base, 16 << 20)
+  var debugger = Debugger(Simulator(four_watches, base, 16 << 20))
   x = debugger.watch_byte(4, "x", 0x100)
-  _ = debugger.watcher.unwatch(edit debugger.machine, x)
+  _ = debugger.unwatch(x)
+  debugger.symbols = Symbols()
   debugger.symbols.add_variable("array", base, :array(:unsigned(1), 8 << 20))
   _ = debugger.watch("array", may_step: true)
   expect debugger.stepped() == [2]
@@ -33,25 +27,23 @@ test "a forgotten 32-bit path doesn't make a write above 4 GiB read memory" {
 }
 
 test "a write still wraps around for a 32-bit path that's left" {
-  var debugger = start(0, 0x200)
+  var debugger = Debugger(Simulator(four_watches, 0, 0x200))
   x = debugger.watch_byte(4, "x", 0x100)
   _ = debugger.watch_byte(4, "low", 0)
-  _ = debugger.watcher.unwatch(edit debugger.machine, x)
+  _ = debugger.unwatch(x)
 
   // This is the second of two bytes written at 0xffff_ffff.
   expect debugger.machine.write(0, [7])
-  expect debugger.watcher.after_write(edit debugger.machine, 0xffff_ffff, 2)
-      .map(report => "{report}")
-    == ["low changed from 0 to 7"]
+  expect debugger.after_write(0xffff_ffff, 2) == ["low changed from 0 to 7"]
 }
 
 type Step = watch(IntegerSize) | watch_and_suspend(IntegerSize) | forget(u8)
 
 // Watches a path that outgrows the watches once its pointer is set.
 fn Debugger.suspend_one(edit self, pointer_size: IntegerSize) -> PathId {
-  var symbols = Symbols(Architecture { pointer_size })
-  symbols.add_variable("p", 0x10, :pointer(:array(:unsigned(8), 4)))
-  id = @watcher.watch(edit @machine, symbols, "*p")
+  @symbols = Symbols(Architecture { pointer_size })
+  @symbols.add_variable("p", 0x10, :pointer(:array(:unsigned(8), 4)))
+  id = @watch("*p")
   _ = @write(0x10, pointer(0x40))
   _ = @write(0x10, pointer(0))
   expect not @watcher.is_active(id)
@@ -59,14 +51,16 @@ fn Debugger.suspend_one(edit self, pointer_size: IntegerSize) -> PathId {
 }
 
 test "only the paths that are left decide whether a write wraps around" (steps: List<Step>) {
-  var debugger = start(0, 0x100), paths = List<(PathId, IntegerSize)>(), value: u8 = 0
+  var debugger = Debugger(Simulator(four_watches, 0, 0x100))
+  var paths = List<(PathId, IntegerSize)>()
+  var value: u8 = 0
   low = debugger.watch_byte(8, "low", 0)
   for step in steps {
     match step {
       :watch(size) => paths.push((debugger.watch_byte(size, "x", 1), size))
       :watch_and_suspend(size) => paths.push((debugger.suspend_one(size), size))
       :forget(pick) => if not paths.is_empty() {
-        _ = debugger.watcher.unwatch(edit debugger.machine, paths.remove(pick % paths.size).0)
+        _ = debugger.unwatch(paths.remove(pick % paths.size).0)
       }
     }
 
@@ -79,7 +73,7 @@ test "only the paths that are left decide whether a write wraps around" (steps: 
 
       debugger.machine.refuses_loads = not wraps
       last = Architecture { pointer_size }.last_address()
-      _ = debugger.watcher.after_write(edit debugger.machine, last, 2)
+      _ = debugger.after_write(last, 2)
       expect debugger.watcher.value(low) == :unsigned(value)
     }
   }

@@ -402,11 +402,11 @@ test "a watcher agrees with working out every path after every write" (seed: u64
   run_session(seed, allows_stepping: false)
 }
 
-test "it also agrees when some paths may step" (seed: u64) {
+test "a watcher agrees with the plain model when some paths may step" (seed: u64) {
   run_session(seed, allows_stepping: true)
 }
 
-test "it also agrees while watches are set aside and given back" (
+test "a watcher agrees with the plain model while watches are set aside and given back" (
   seed: u64,
   allows_stepping: Bool,
 ) {

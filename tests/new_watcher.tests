@@ -2,11 +2,12 @@
 
 import watchpath { TooMany, Watcher }
 import ./debugger { Debugger }
+import ./programs { large_program }
 
 const all_four = "0x100+8 0x108+8 0x110+8 0x118+8"
 
 fn start() -> Debugger {
-  var debugger = Debugger.large()
+  var debugger = large_program()
   debugger.symbols.add_variable("a", 0x100, :array(:unsigned(8), 4))
   _ = debugger.watch("a")
   debugger.watcher = Watcher(debugger.machine.simulator.limits)
@@ -15,10 +16,10 @@ fn start() -> Debugger {
 
 test "setting a watch aside clears the watches that were left, unless it's refused" {
   var debugger = start()
-  expect debugger.watcher.set_aside(edit debugger.machine, 5) fails TooMany { count: 5, total: 4 }
+  expect debugger.set_aside(5) fails TooMany { count: 5, total: 4 }
   expect debugger.watches() == all_four
 
-  debugger.watcher.set_aside(edit debugger.machine, 1)
+  debugger.set_aside(1)
   expect debugger.watches() == ""
 }
 
@@ -28,6 +29,6 @@ test "a first path that's stepped clears them too, and only once" {
   expect debugger.stepped() == [1] and debugger.watches() == ""
 
   times_set = debugger.machine.times_set
-  expect debugger.watcher.refresh(edit debugger.machine) == []
+  expect debugger.refresh() == []
   expect debugger.machine.times_set == times_set
 }

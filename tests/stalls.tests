@@ -1,9 +1,9 @@
 // What's large mustn't slow down the calls that have nothing to do with it.
 
-import watchpath { Field, Limits, Simulator, Symbols, Type, Watcher }
+import watchpath { Field, Limits, Simulator, Symbols, Type }
 import ../src/sample { pointer }
-import ../src/strict_machine { StrictMachine }
-import ./debugger { Debugger, large_buffer }
+import ./debugger { Debugger, four_watches }
+import ./programs { add_pair, large_buffer, large_program }
 import ./work { after, time_for }
 
 // Points `p` at 0x200 and 0x240 in turn, and returns the reports.
@@ -17,7 +17,7 @@ fn Debugger.move_p(edit self, times: Int) -> List<Text> {
 }
 
 fn moved_beside_buffer(limits: Limits) -> Debugger {
-  var debugger = Debugger.large(limits)
+  var debugger = large_program(limits)
   debugger.symbols.add_variable("p", 0x100, :pointer(:unsigned(1)))
   _ = debugger.watch("*p")
   _ = debugger.watch("buffer", may_step: true)
@@ -27,7 +27,7 @@ fn moved_beside_buffer(limits: Limits) -> Debugger {
 }
 
 test "a padded array that's too large for the watches doesn't slow another path's moves" {
-  var debugger = moved_beside_buffer(Limits { slots: 4, max_size: 8 })
+  var debugger = moved_beside_buffer(four_watches)
   expect debugger.stepped() == [2] and debugger.watches() == "0x100+8 0x240+1"
 
   debugger.machine.refuses_loads = true
@@ -40,11 +40,11 @@ test "a padded array that's too large for the watches doesn't slow another path'
     and change.path == "buffer"
 }
 
-test "nor does one that's only crowded out" {
+test "a padded array that's only crowded out doesn't slow another path's moves" {
   var debugger = moved_beside_buffer(Limits { slots: 1, max_size: 8 << 20 })
   expect debugger.stepped() == [2] and debugger.watches() == "0x0+1024"
 
-  _ = debugger.watcher.unwatch(edit debugger.machine, 1)
+  _ = debugger.unwatch(1)
   expect debugger.stepped() == [] and debugger.watches() == "0x800000+{8 << 20}"
 }
 
@@ -57,15 +57,15 @@ fn Debugger.fill_table(edit self, address: u64, count: Int) {
 
 test "a write that suspends one path or thousands is quick beside a padded array" {
   wild_count = each(4, 2000)
-  var debugger = Debugger.large(Limits { slots: 4, max_size: 1 << 31 })
-  debugger.symbols.add_variable("jobs", 0x100, :pointer(:pointer(:record("Job"))))
-  for at in 0..2000 { _ = debugger.watch("jobs[{at}]->status") }
+  var debugger = large_program(Limits { slots: 4, max_size: 1 << 31 })
+  debugger.symbols.add_variable("timers", 0x100, :pointer(:pointer(:record("Timer"))))
+  for at in 0..2000 { _ = debugger.watch("timers[{at}]->status") }
   _ = debugger.watch("buffer")
   debugger.fill_table(0x1000, wild_count)
 
   reason = "it takes at least 5 watches, and the machine has 4"
   expected =
-    List.filled_by(wild_count - 3, at => "jobs[{at + 3}]->status is no longer watched: {reason}")
+    List.filled_by(wild_count - 3, at => "timers[{at + 3}]->status is no longer watched: {reason}")
   expect after(debugger, 500ms, (edit own) => {
     expect own.write(0x100, pointer(0x1000)).1 == expected
   }).watches() == "0x0+{16 << 20} 0x100000000+1 0x200000000+1 0x300000000+1"
@@ -94,8 +94,7 @@ fn Shape.debugger(self, slots: Size) -> Debugger {
   symbols.add_variable("padded", array_at, :array(:record("Item"), item_count))
   symbols.add_variable("solid", array_at, :array(:unsigned(1), @size()))
   limits = Limits { slots, max_size: u64(1) << @watch_shift }
-  machine = StrictMachine { simulator: Simulator(limits, 0, Size(array_at) + @size()) }
-  Debugger { machine, symbols, watcher: Watcher(limits) }
+  Debugger(Simulator(limits, 0, Size(array_at) + @size()), symbols)
 }
 
 // How many watches the machine has, beside the number that the array takes.
@@ -113,11 +112,7 @@ test "whatever is stepped and whatever moves, padding costs the moves nothing" (
     :just_enough => shape.watches_needed()
   })
 
-  debugger.symbols.add_record("Pair", 4, [
-    Field { name: "left", offset: 0, type: :unsigned(1) },
-    Field { name: "right", offset: 2, type: :unsigned(1) },
-  ])
-
+  add_pair(edit debugger.symbols)
   target: Type = if moves_padded_record { :record("Pair") } else { :unsigned(1) }
   debugger.symbols.add_variable("p", 0x100, :pointer(target))
   _ = debugger.watch("*p", may_step: may_step or room == :nothing)
@@ -156,13 +151,8 @@ test "however many paths a write suspends, it takes a few times as long as if th
 }
 
 test "a write to an array's padding isn't slowed by the padded records that are watched inside it" {
-  var debugger = Debugger()
-  debugger.symbols.add_record("Pair", 4, [
-    Field { name: "left", offset: 0, type: :unsigned(1) },
-    Field { name: "right", offset: 2, type: :unsigned(1) },
-  ])
-
-  debugger.machine.simulator = Simulator(debugger.machine.simulator.limits, 0, 4 * path_count)
+  var debugger = Debugger(Simulator(four_watches, 0, 4 * path_count))
+  add_pair(edit debugger.symbols)
   debugger.symbols.add_variable("pairs", 0, :array(:record("Pair"), path_count))
   _ = debugger.watch("pairs", may_step: true)
   _ = debugger.watch("pairs[0]", may_step: true)
