@@ -1,8 +1,16 @@
 // The programs that tests debug, and the records that several tests describe.
 
 import watchpath { Field, Limits, Simulator, Symbols }
-import ../src/sample { pointer }
+import ../src/sample { current, heap, jobs, pointer, sample_machine, sample_symbols }
 import ./debugger { Debugger, four_watches }
+
+// The scheduler of src/sample.tests. Job 0 is current, and its owner is at the start of the heap.
+pub fn scheduler(slots: Size = 4) -> Debugger {
+  var debugger = Debugger(sample_machine(slots), sample_symbols())
+  _ = debugger.machine.write(current, pointer(jobs))
+  _ = debugger.machine.write(jobs + 8, pointer(heap))
+  debugger
+}
 
 // Where things are in `server`.
 pub const login: u64 = 0x100
