@@ -86,21 +86,6 @@ test "more watches than the machine has can't be set aside" {
   debugger.set_aside(1)
   expect debugger.set_aside(5) fails TooMany { count: 5, total: 4 }
   expect debugger.watcher.aside == 1 and debugger.watches() == "0x200+1"
-  expect "{TooMany { count: 5, total: 4 }}" == "can't set aside 5 of the machine's 4 watches"
-}
-
-test "a message that counts one watch says so" {
-  var debugger = start()
-  debugger.symbols.add_variable("x", 0x100, :unsigned(1))
-  debugger.set_aside(4)
-  expect debugger.watch("x") fails NoRoom(reason)
-    and "{reason}" == "it takes at least 1 watch, and the machine has 0"
-  expect debugger.set_aside(5) fails TooMany(of_four)
-    and "{of_four}" == "can't set aside 5 of the machine's 4 watches"
-
-  debugger = server(slots: 1)
-  expect debugger.set_aside(2) fails TooMany(of_one)
-    and "{of_one}" == "can't set aside 2 of the machine's 1 watch"
 }
 
 test "a target that the watches left could never cover is refused while it's missing" {

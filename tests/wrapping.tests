@@ -1,6 +1,6 @@
-// One watcher that's used for programs with different pointer sizes.
+// Writes that run past the last address, which depends on the pointer sizes of a watcher's paths.
 
-import watchpath { Architecture, IntegerSize, PathId, Simulator, Symbols }
+import watchpath { Architecture, IntegerSize, Limits, PathId, Simulator, Symbols }
 import ../src/sample { pointer }
 import ./debugger { Debugger, four_watches }
 
@@ -8,6 +8,26 @@ fn Debugger.watch_byte(edit self, pointer_size: IntegerSize, name: Str, address:
   @symbols = Symbols(Architecture { pointer_size })
   @symbols.add_variable(name, address, :unsigned(1))
   @watch(name)
+}
+
+test "a write that wraps around the top of memory is noticed at the bottom" {
+  architecture = Architecture { pointer_size: each(2, 8) }
+  var debugger = Debugger(Simulator(Limits { slots: 1, max_size: 1 }, 0, 1), Symbols(architecture))
+  debugger.symbols.add_variable("first", 0, :unsigned(1))
+  _ = debugger.watch("first")
+
+  _ = debugger.machine.write(0, [1])
+  expect debugger.after_write(0, 0).is_empty()
+  expect debugger.after_write(architecture.last_address(), 2).size == 1
+}
+
+test "a write may wrap around for any of a watcher's architectures" {
+  var debugger = Debugger(Simulator(Limits { slots: 1, max_size: 1 }, 0, 1))
+  _ = debugger.watch_byte(2, "first", 0)
+  _ = debugger.watch_byte(8, "first", 0)
+
+  _ = debugger.machine.write(0, [1])
+  expect debugger.after_write(0xffff, 2).size == 2
 }
 
 test "a forgotten 32-bit path doesn't make a write above 4 GiB read memory" {
