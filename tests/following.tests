@@ -1,6 +1,6 @@
 // Following a path through its pointers and indexes, and reporting its changes.
 
-import watchpath { Field, Limits, Simulator }
+import watchpath { Architecture, BadPath, Change, Field, Limits, Simulator, Symbols, UnknownPath }
 import ../src/sample { current, heap, jobs, pointer, running }
 import ./debugger { Debugger }
 import ./programs { scheduler }
@@ -87,4 +87,67 @@ test "a link or a target that runs past the last address isn't loaded" {
   expect debugger.write(each(current, jobs + 8), pointer(u64.max_value())) == (true, [lost])
   expect debugger.write(current, pointer(u64.max_value() - 9)) == (true, [])
   expect debugger.watches() == "0x1000+8"
+}
+
+test "a record leaves out its flexible array, whose items can be watched one by one" {
+  var debugger = Debugger()
+  debugger.symbols.add_record("Message", 4, [
+    Field { name: "size", offset: 0, type: :unsigned(4) },
+    Field { name: "text", offset: 4, type: :flexible_array(:unsigned(1)) },
+  ])
+
+  debugger.symbols.add_variable("m", 0x100, :record("Message"))
+  _ = debugger.watch("m")
+  expect debugger.watches() == "0x100+4" and debugger.write(0x104, [7]) == (false, [])
+  expect debugger.watch("m.txt") fails BadPath(problem)
+    and "{problem}" == "Message has no field txt, at offset 2 of the path"
+
+  _ = debugger.watch("m.text[0]")
+  expect debugger.write(0x104, [9]) == (true, ["m.text[0] changed from 7 to 9"])
+}
+
+test "an unsigned index doesn't wrap around to where a negative one leads" {
+  var debugger = Debugger(symbols: Symbols(Architecture { pointer_size: 4 }))
+  debugger.symbols.add_variable("p", 0x100, :pointer(:unsigned(4)))
+  debugger.symbols.add_variable("i", 0x108, :unsigned(4))
+  debugger.symbols.add_variable("j", 0x108, :signed(4))
+  _ = debugger.machine.write(0x100, u32(0x204).le_bytes())
+  _ = debugger.machine.write(0x200, [5])
+  _ = debugger.watch("p[i]")
+  _ = debugger.watch("p[j]")
+  expect debugger.write(0x108, [0xff; 4])
+    == (true, ["p[i] changed from 0 to <unreadable>", "p[j] changed from 0 to 5"])
+  expect debugger.watches() == "0x100+4 0x108+4 0x200+4"
+}
+
+test "one NaN to another is a change, and the same one again isn't" {
+  var debugger = Debugger()
+  debugger.symbols.add_variable("f", 0x100, :float64)
+  _ = debugger.machine.write(0x100, u64(0x7ff8_0000_0000_0000).le_bytes())
+  _ = debugger.watch("f")
+  expect debugger.write(0x100, [1]) == (true, ["f changed from NaN to NaN"])
+  expect debugger.write(0x100, [1]) == (true, [])
+}
+
+test "a path that's watched twice shares its watch, and is reported for each request" {
+  var debugger = Debugger()
+  debugger.symbols.add_variable("x", 0x100, :unsigned(1))
+  expect debugger.watch("x") == 1 and debugger.watch("x") == 2 and debugger.watches() == "0x100+1"
+  expect debugger.write(0x100, [3]) == (true, ["x changed from 0 to 3", "x changed from 0 to 3"])
+
+  expect debugger.unwatch(1) and debugger.watches() == "0x100+1"
+  expect debugger.machine.write(0x100, [4])
+  expect debugger.watcher.after_write(edit debugger.machine, 0x100, 1)
+    == [:changed(Change { id: 2, path: "x", before: :unsigned(3), after: :unsigned(4) })]
+  expect debugger.resume(1) fails UnknownPath(unknown) and "{unknown}" == "there's no path 1"
+}
+
+test "a big-endian number that straddles two of the smallest watches gets one larger one" {
+  limits = Limits { slots: 4, min_size: 4, max_size: 8 }
+  var debugger = Debugger(Simulator(limits, 0x100, 16), Symbols(Architecture { byte_order: :big }))
+  debugger.symbols.add_variable("n", 0x103, :unsigned(2))
+  _ = debugger.watch("n")
+  expect debugger.watches() == "0x100+8"
+  expect debugger.write(0x103, [1]) == (true, ["n changed from 0 to 256"])
+  expect debugger.write(0x105, [1]) == (true, [])
 }

@@ -4,9 +4,8 @@ import random
 import watchpath { BadPath, Change, NoRoom, Notice, TooLarge }
 import ../src/sample { pointer }
 import ./debugger { Debugger }
-import ./programs {
-  add_pair, buffer, guest, guest_login, login, root, root_login, server, status, text,
-}
+import ./programs { add_pair, add_timer, buffer, guest, guest_login, login, root, root_login }
+import ./programs { server, status, text }
 
 const takes_five = "it takes at least 5 watches, and the machine has 4"
 const zeros = "bytes " + "00".repeat(64)
@@ -192,6 +191,22 @@ test "a bad path or a target over the size limit is refused even if it may step"
   }
 
   expect debugger.stepped() == [] and debugger.watch("root") == 1
+}
+
+test "a stepped array that has moved ignores writes to its old place and to its padding" {
+  var debugger = Debugger()
+  add_timer(edit debugger.symbols)
+  debugger.symbols.add_variable("q", 0x100, :pointer(:array(:record("Timer"), 8)))
+  _ = debugger.machine.write(0x100, pointer(0x200))
+  _ = debugger.watch("*q", may_step: true)
+  expect debugger.stepped() == [1] and debugger.write(0x100, pointer(0x300)) == (false, [])
+
+  debugger.machine.refuses_loads = true
+  expect debugger.write(0x200, [7]) == (false, []) and debugger.write(0x301, [7]) == (false, [])
+  debugger.machine.refuses_loads = false
+
+  expect debugger.write(0x304, [7])
+    == (false, ["*q changed from {zeros} to bytes 0000000007{"00".repeat(59)}"])
 }
 
 test "a write is found among padded targets that lie inside each other" (seed: u64) {

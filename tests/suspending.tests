@@ -1,7 +1,8 @@
 // Plain paths that move to where the watches can't cover them.
 
-import watchpath { NoRoom, UnknownPath }
+import watchpath { Field, NoRoom, UnknownPath }
 import ../src/sample { current, heap, jobs, pointer }
+import ./debugger { Debugger }
 import ./programs { scheduler }
 
 test "a path that moves out of reach reports its change, and is then suspended" {
@@ -42,4 +43,28 @@ test "a resumed path reports what happened while it was suspended" {
 
   expect debugger.write(heap + 7, [0]) == (true, ["current->owner->id changed from 1024 to 0"])
   expect debugger.resume(id + 1) fails UnknownPath { .. }
+}
+
+test "a younger path gets the room that a suspended one couldn't use, and keeps it" {
+  var debugger = Debugger()
+  debugger.symbols.add_record("Big", 40, [
+    Field { name: "words", offset: 0, type: :array(:unsigned(8), 4) },
+    Field { name: "flag", offset: 32, type: :unsigned(1) },
+  ])
+
+  debugger.symbols.add_variable("p", 0x100, :pointer(:record("Big")))
+  _ = debugger.watch("p->words")
+  _ = debugger.watch("p->flag")
+  expect debugger.write(0x100, pointer(0x200)).1 == [
+    "p->words changed from <null pointer> to bytes {"00".repeat(32)}",
+    "p->flag changed from <null pointer> to 0",
+    "p->words is no longer watched: it takes at least 5 watches, and the machine has 4",
+  ]
+
+  expect debugger.watches() == "0x100+8 0x220+1"
+  expect debugger.set_aside(3) fails NoRoom(reason)
+    and "{reason}" == "it takes at least 2 watches, and the machine has 1"
+
+  debugger.set_aside(2)
+  expect debugger.watches() == "0x100+8 0x220+1"
 }
