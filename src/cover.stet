@@ -67,6 +67,7 @@ pub fn fewest_watches(spans: [Span], max_size: WatchSize) -> i128 {
     if at == 0 or spans[at - 1].last >> shift != span.first >> shift { count += 1 }
   }
 
+  // The two claims end their counts at the top of memory, and after every u64.
   proof counts_to_any_end(spans, max_size, region(u64.max_value(), max_size) + 1)
   proof counts_to_any_end(spans, max_size, 1 << 64)
   count

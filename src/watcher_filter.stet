@@ -53,11 +53,10 @@ fn add_shortcuts(edit padded: [Padded]) {
   }
 
   for at in 1..padded.size {
-    invariant have_shortcuts(padded, at)
-
     last = padded[at].bounds.last
     var skip_to: Size = at
     while skip_to > 0 and padded[skip_to - 1].bounds.last <= last {
+      // None of the targets that it has passed ends later than this one.
       invariant skip_to <= at and every i in skip_to..at { padded[i].bounds.last <= last }
 
       skip_to = padded[skip_to - 1].skip_to

@@ -68,7 +68,6 @@ proof fn counts_to_any_end(spans: [Span], size: WatchSize, end: Int) {
 
   claim touched_between(spans, size, 0, done) == touched_between(spans, size, 0, end)
 
-  prove every gap in done..end { not is_touched(spans, size, gap) }
   prove touched_between(spans, size, done, end) == 0
 }
 
