@@ -43,7 +43,18 @@ fn choose_stepped(
     :may_step(regions) = entry.kind else continue
     taken.admit(regions, limits) catch reason {
       prove has_no_room_left(entries, at, plain_needs, stepped, limits)
+      spec before = stepped
       stepped.add(entry.id)
+
+      // Stepping this path frees nothing that's ahead of it, or ahead of an older one.
+      prove every older in 0..=at {
+        every watches: List<Watch> {
+          if covers_in_turn(watches, entries, older, plain_needs, stepped) {
+            covers_in_turn(watches, entries, older, plain_needs, before)
+          }
+        }
+      }
+
       if not was_stepped.has(entry.id) { notices.push(entry.notice(reason)) }
       continue
     }
