@@ -174,8 +174,8 @@ should be told, are said plainly in src/trail.stet, src/sight.stet and src/watch
 - The numbers in a `NoRoom` or a notice are right, and reports and failures print as they should.
 - A write to nothing that a path depends on reads no memory, and nor does `set_aside`.
 - The watches are only set again when they differ.
-- A stepped path's padding doesn't slow other paths' moves, and suspending paths is nearly as quick as
-  fitting them. The tests in tests/stalls.tests count that work.
+- A stepped path's padding doesn't slow other paths' moves, and suspending paths takes at most a few
+  times as long as fitting them. The tests in tests/stalls.tests count that work.
 
 The main test, tests/model.tests, runs random writes, mappings and refreshes beside a plain model that
 works out every path after every step and tries every cover. It does so with and without stepping and
